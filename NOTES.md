@@ -1,0 +1,20 @@
+# Notes
+
+## Open questions about the spec
+- **Is a feature still "colliding" once everything else in its slot has moved out?** We say no. It
+  already has a weight to itself, so it stays, and the private slot goes to the next feature in
+  line. The other reading would move every frequent feature that collided at the start.
+- **Where do the "made-up trips" come from?** The command makes them up from a seed. It reads no
+  file of trips, and doesn't save the model.
+
+## Rules that must always hold
+1. Each feature uses exactly one weight: its private one if it has one, and otherwise the one in
+   the slot that it hashes to.
+2. No other feature ever uses a private weight.
+3. Private slots go to colliding features, most frequent first, and ties are always settled the
+   same way. No feature is left sharing while one behind it in line has a private slot.
+4. No private slot is wasted. Each one ends a collision, and none stays empty while a collision
+   remains.
+5. Trips held back for testing never influence the weights or the choice of slots.
+6. The reported errors and collisions are the true ones, and the same options always give the same
+   report.
