@@ -1,18 +1,26 @@
 // risktable [OPTIONS]
 //
-// Makes up trips, and says how many of them had a claim.
+// Makes up trips, fits a claims model to some of them, and reports its error on the rest.
 import cli
+import io
+import ./features { SlotCount }
+import ./report
+import ./study { Settings, Study }
 import ./trips { max_district }
 import ./world { World }
 
 // A feature's frequency is kept in 32 bits.
 type TripCount = Int where 1 <= it <= 4_294_967_295
+type EpochCount = Int where 1 <= it <= 4_294_967_295
 type DistrictCount = Int where 1 <= it <= max_district
 
 // Fits a claims model over hashed combinations of the features of made-up trips.
 data Options {
   trips: TripCount = 1_000_000,     // how many trips to train on
+  test_trips: TripCount = 250_000,  // how many more to hold back for testing
   districts: DistrictCount = 1000,  // how many districts there are
+  slots: SlotCount = 4096,          // how many weights the shared array has
+  epochs: EpochCount = 2,           // how many times to go over the training trips
   seed: u64 = 1,                    // chooses the made-up trips
 }
 
@@ -20,7 +28,10 @@ Options is cli.Cli
 
 fn main() -> u8 {
   options = cli.read<Options>("risktable") catch e { return cli.report(e) }
-  made = World { seed: options.seed, districts: u32(options.districts) }.make_trips(options.trips)
-  Console.print("{made.size} trips, {made.count(trip => trip.had_claim)} with a claim")
+  world = World { seed: options.seed, districts: u32(options.districts) }
+  trips = world.make_trips(options.trips + options.test_trips)
+  settings = Settings { slots: options.slots, epochs: options.epochs }
+  text = report.render(Study.run(world, trips, options.trips, settings))
+  io.write_stdout(text) catch e { return io.report(1, "risktable: the report was lost: {e}") }
   0
 }

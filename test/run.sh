@@ -3,6 +3,6 @@
 set -eu
 
 "$PROGRAM" > report
-grep -q '^1000000 trips' report
+grep -q 'for training  1,000,000' report
 
 "$PROGRAM" --help | grep -q usage
