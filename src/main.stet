@@ -3,25 +3,27 @@
 // Makes up trips, fits a claims model to some of them, and reports its error on the rest.
 import cli
 import io
-import ./features { SlotCount }
+import ./census { max_trips }
+import ./features { SlotCount, max_slots }
 import ./report
 import ./study { Settings, Study }
 import ./trips { max_district }
 import ./world { World }
 
-// A feature's frequency is kept in 32 bits.
-type TripCount = Int where 1 <= it <= 4_294_967_295
+type TripCount = Int where 1 <= it <= max_trips
 type EpochCount = Int where 1 <= it <= 4_294_967_295
+type PrivateCount = Int where 0 <= it <= max_slots
 type DistrictCount = Int where 1 <= it <= max_district
 
 // Fits a claims model over hashed combinations of the features of made-up trips.
 data Options {
-  trips: TripCount = 1_000_000,     // how many trips to train on
-  test_trips: TripCount = 250_000,  // how many more to hold back for testing
-  districts: DistrictCount = 1000,  // how many districts there are
-  slots: SlotCount = 4096,          // how many weights the shared array has
-  epochs: EpochCount = 2,           // how many times to go over the training trips
-  seed: u64 = 1,                    // chooses the made-up trips
+  trips: TripCount = 1_000_000,       // how many trips to train on
+  test_trips: TripCount = 250_000,    // how many more to hold back for testing
+  districts: DistrictCount = 1000,    // how many districts there are
+  slots: SlotCount = 2048,            // how many weights the shared array has
+  private_slots: PrivateCount = 512,  // how many features the exact table has room for
+  epochs: EpochCount = 2,             // how many times to go over the training trips
+  seed: u64 = 1,                      // chooses the made-up trips
 }
 
 Options is cli.Cli
@@ -30,7 +32,12 @@ fn main() -> u8 {
   options = cli.read<Options>("risktable") catch e { return cli.report(e) }
   world = World { seed: options.seed, districts: u32(options.districts) }
   trips = world.make_trips(options.trips + options.test_trips)
-  settings = Settings { slots: options.slots, epochs: options.epochs }
+  settings = Settings {
+    slots: options.slots,
+    private_slots: options.private_slots,
+    epochs: options.epochs,
+  }
+
   text = report.render(Study.run(world, trips, options.trips, settings))
   io.write_stdout(text) catch e { return io.report(1, "risktable: the report was lost: {e}") }
   0

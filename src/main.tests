@@ -26,6 +26,7 @@ test "a number that's out of range is refused" with scenarios {
     "--districts 1048576",
     "--slots 0",
     "--slots 2147483649",
+    "--private-slots -1",
     "--epochs 0",
     "--seed -1",
   )

@@ -22,6 +22,7 @@ fn errors_section(study: Study) -> Text {
     ["Error on held-back trips", "log loss", "Brier score"],
     score_row("average claim rate", study.errors.average),
     score_row("shared slots only", study.errors.hashed),
+    score_row("with private slots", study.errors.refined),
     score_row("true odds", study.errors.truth),
   ])
 }

@@ -1,5 +1,7 @@
+import ./trips { Conditions }
+
 const city = World { seed: 1, districts: 20 }
-const small = Settings { slots: 64, epochs: 2 }
+const small = Settings { slots: 64, private_slots: 16, epochs: 2 }
 
 test "changing the held-back trips changes the errors, and nothing that's learned" {
   trips = city.make_trips(400)
@@ -16,4 +18,24 @@ test "the last training trip is learned from" {
   var other = copy trips
   other[9].had_claim = not other[9].had_claim
   expect Study.run(city, trips, 10, small).learned != Study.run(city, other, 10, small).learned
+}
+
+test "with no room in the exact table, the two models are the same" {
+  study = Study.run(city, city.make_trips(200), 150, Settings { ..small, private_slots: 0 })
+  expect study.learned.refined == study.learned.hashed
+  expect study.errors.refined == study.errors.hashed
+}
+
+test "a private slot tells a dangerous trip from a safe one, where one shared slot can't" {
+  calm = Conditions { district: 1, hour: 10, weather: :clear, road: :street }
+  wild = Conditions { ..calm, weather: :storm }
+  trips = List.filled_by(600, i => Trip {
+    conditions: if i % 2 == 0 { calm } else { wild },
+    had_claim: i % 2 == 1,
+  })
+
+  study = Study.run(city, trips, 500, Settings { slots: 1, private_slots: 20, epochs: 2 })
+  expect study.learned.refined.weights.size == 21
+  expect (study.errors.hashed.brier - 0.25).abs() < 0.001
+  expect study.errors.refined.brier < 0.02
 }
