@@ -1,6 +1,7 @@
 // risktable [OPTIONS]
 //
-// Makes up trips, fits a claims model to some of them, and reports its error on the rest.
+// Makes up trips, fits a claims model to some of them, and reports its error on the rest and
+// the collisions that remain.
 import cli
 import io
 import ./census { max_trips }
@@ -13,6 +14,7 @@ import ./world { World }
 type TripCount = Int where 1 <= it <= max_trips
 type EpochCount = Int where 1 <= it <= 4_294_967_295
 type PrivateCount = Int where 0 <= it <= max_slots
+type RowCount = Int where 0 <= it <= max_slots
 type DistrictCount = Int where 1 <= it <= max_district
 
 // Fits a claims model over hashed combinations of the features of made-up trips.
@@ -23,6 +25,7 @@ data Options {
   slots: SlotCount = 2048,            // how many weights the shared array has
   private_slots: PrivateCount = 512,  // how many features the exact table has room for
   epochs: EpochCount = 2,             // how many times to go over the training trips
+  top: RowCount = 5,                  // how many features to show in each list
   seed: u64 = 1,                      // chooses the made-up trips
 }
 
@@ -38,7 +41,7 @@ fn main() -> u8 {
     epochs: options.epochs,
   }
 
-  text = report.render(Study.run(world, trips, options.trips, settings))
+  text = report.render(Study.run(world, trips, options.trips, settings), options.top)
   io.write_stdout(text) catch e { return io.report(1, "risktable: the report was lost: {e}") }
   0
 }

@@ -28,11 +28,65 @@ test "a number that's out of range is refused" with scenarios {
     "--slots 2147483649",
     "--private-slots -1",
     "--epochs 0",
+    "--top -1",
     "--seed -1",
   )
   with_tool(() => {
     result = run_command(arguments)
     expect result.exit_code == 2 and result.stdout == ""
     expect result.stderr.contains(arguments.cut(' ').0)
+  })
+}
+
+test "one trip's 15 features, in one shared slot and two private ones" with scenarios {
+  with_tool(() => {
+    report = run_command("--trips 1 --test-trips 1 --slots 1 --private-slots 2 --top 3").stdout
+    expect report == """
+      Trips           trips  claims
+        for training      1       0
+        held back         1       0
+
+      Error on held-back trips  log loss  Brier score
+        average claim rate      0.405465     0.111111
+        shared slots only       0.173783     0.025447
+        with private slots      0.190396     0.030056
+        true odds               0.010618     0.000112
+
+      Collisions among 15 features   before   after
+        shared slots                      1       1
+        private slots                     0       2
+        collisions                       14      12
+        slots with a collision            1       1
+        features that collide            15      13
+        their share of all uses     100.00%  86.67%
+
+      Most frequent with a private slot  trips   weight
+        avenue                               1  -0.0044
+        drizzle                              1  -0.0044
+
+      Most frequent that still collide  trips  slot  shared with
+        drizzle, avenue                     1     0           12
+        15h                                 1     0           12
+        15h, avenue                         1     0           12
+
+      """
+  })
+}
+
+test "with room for every colliding feature, no collision remains" with scenarios {
+  with_tool(() => {
+    report = run_command("--trips 100 --test-trips 1 --slots 50 --private-slots 5000").stdout
+    expect row(report, "collisions") == [row(report, "private slots")[1], "0"]
+    expect row(report, "their share of all uses") == ["100.00%", "0.00%"]
+    expect not report.contains("still collide")
+  })
+}
+
+test "the number of held-back trips changes no weight and no slot" with scenarios {
+  with_tool(() => {
+    reports =
+      [1, 700].map(count => run_command("--trips 300 --test-trips {count} --top 999").stdout)
+    learned = reports.map(report => report.cut_text("Collisions among").1 else panic("no section"))
+    expect reports[0] != reports[1] and learned[0] == learned[1]
   })
 }

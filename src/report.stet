@@ -1,20 +1,32 @@
 // Turns a study into the text that's printed.
 import unicode
+import ./collisions { Collisions }
+import ./features { describe, features_per_trip }
 import ./score { Score }
-import ./study { Study, Tally }
+import ./study { Study }
 
-pub fn render(study: Study) -> Text { [trips_section(study), errors_section(study)].join("\n") }
+// Each list of features has at most `top` rows, and an empty one is left out.
+pub fn render(study: Study, top: Size) -> Text {
+  learned = study.learned
+  before = Collisions.of(learned.census, learned.hashed.layout, 0)
+  after = Collisions.of(learned.census, learned.refined.layout, top)
+  [
+    trips_section(study),
+    errors_section(study),
+    collisions_section(study, before, after),
+    private_section(study, top),
+    sharers_section(after),
+  ]
+    .filter(text => not text.is_empty())
+    .join("\n")
+}
 
 fn trips_section(study: Study) -> Text {
   section([
     ["Trips", "trips", "claims"],
-    tally_row("for training", study.training),
-    tally_row("held back", study.held_back),
+    counts_row("for training", study.training.trips, study.training.claims),
+    counts_row("held back", study.held_back.trips, study.held_back.claims),
   ])
-}
-
-fn tally_row(name: Str, tally: Tally) -> List<Text> {
-  [name, tally.trips.with_commas(), tally.claims.with_commas()]
 }
 
 fn errors_section(study: Study) -> Text {
@@ -31,8 +43,71 @@ fn score_row(name: Str, score: Score) -> List<Text> {
   [name, score.log_loss.to_fixed(6), score.brier.to_fixed(6)]
 }
 
+fn collisions_section(study: Study, before: Collisions, after: Collisions) -> Text {
+  learned = study.learned
+  features = learned.census.size.with_commas()
+  all_uses = study.training.trips * features_per_trip
+  section([
+    ["Collisions among {features} features", "before", "after"],
+    counts_row("shared slots", learned.hashed.layout.slots, learned.refined.layout.slots),
+    counts_row(
+      "private slots",
+      learned.hashed.layout.private.size,
+      learned.refined.layout.private.size,
+    ),
+    counts_row("collisions", before.count, after.count),
+    counts_row("slots with a collision", before.crowded_slots, after.crowded_slots),
+    counts_row("features that collide", before.sharing_features, after.sharing_features),
+    [
+      "their share of all uses",
+      percent(before.sharing_uses, all_uses),
+      percent(after.sharing_uses, all_uses),
+    ],
+  ])
+}
+
+fn percent(part: Int, whole: Int) -> Text { "{(100.0 * F64(part) / F64(whole)).to_fixed(2)}%" }
+
+fn private_section(study: Study, top: Size) -> Text {
+  model = study.learned.refined
+  var rows: List<List<Text>> = [["Most frequent with a private slot", "trips", "weight"]]
+  for counted in study.learned.census {
+    if rows.size > top { break }
+    position = model.layout.position(counted.feature)
+    if position < model.layout.slots { continue }
+    rows.push([
+      describe(counted.feature),
+      Int(counted.uses).with_commas(),
+      model.weights[position].to_fixed(4),
+    ])
+  }
+
+  section(rows)
+}
+
+fn sharers_section(collisions: Collisions) -> Text {
+  var rows: List<List<Text>> = [
+    ["Most frequent that still collide", "trips", "slot", "shared with"],
+  ]
+  for sharer in collisions.most_frequent {
+    rows.push([
+      describe(sharer.counted.feature),
+      Int(sharer.counted.uses).with_commas(),
+      "{sharer.slot}",
+      sharer.others.with_commas(),
+    ])
+  }
+
+  section(rows)
+}
+
+fn counts_row(name: Str, first: Int, second: Int) -> List<Text> {
+  [name, first.with_commas(), second.with_commas()]
+}
+
 // The first row is the heading, and the others are indented below it.
 fn section(take rows: List<List<Text>>) -> Text {
+  if rows.size == 1 { return "" }
   for edit row in rows[1..] { row[0].insert(0, "  ") }
   unicode.format_table(rows, [:left, :right, :right, :right])
 }
