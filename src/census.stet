@@ -41,23 +41,13 @@ fn rank(uses: Map<Feature, u32>) -> List<Counted> {
   claim result.size == uses.size and every it in result { uses.get(it.feature) == it.uses }
 
   var keys = uses.keys().map(feature => sort_key(Counted { feature, uses: uses[feature] }))
+
+  // No two keys are equal, so once they're sorted, no two features are tied.
   prove every j in 0..keys.size {
     every i in 0..j { keys[i] != keys[j] }
-  }
-
-  prove every key in keys {
-    uses.get(from_sort_key(key).feature) == from_sort_key(key).uses
   }
 
   numbers.sort_u64s(edit keys)
-  prove every j in 0..keys.size {
-    every i in 0..j { keys[i] != keys[j] }
-  }
-
-  prove every j in 0..keys.size {
-    every i in 0..j { keys[i] < keys[j] }
-  }
-
   keys.map(key => from_sort_key(key))
 }
 

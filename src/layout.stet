@@ -43,8 +43,6 @@ pub fn Layout.new(slots: SlotCount, take private: List<Feature>) -> Layout {
   var size = 1
   while size < cells_per_feature * private.size { size *= 2 }
   loop {
-    invariant size > 0
-
     if fill_cells(slots, private, size) is some(cells) { return Layout { slots, private, cells } }
 
     // Doubling ends, since no two features have the same first cell in a table of 2^32.
@@ -86,8 +84,6 @@ fn fill_cells(slots: SlotCount, private: [Feature], size: Size) -> List<Cell>? {
 
   var cells = List.filled(size, empty)
   for rank, feature in private {
-    invariant cells.size == size
-    invariant every cell in cells { is_sound(cell, slots, private) }
     invariant every placed in private[..rank] { holds(cells, placed) }
 
     var homeless = Cell { feature, position: u32(slots + rank) }

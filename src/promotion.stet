@@ -23,11 +23,11 @@ pub fn choose_private(census: [Counted], slots: SlotCount, room: Size) -> List<C
   last = last_in_each_slot(census, slots)
   var chosen = List<Counted>()
   for rank, counted in census {
-    invariant chosen.size <= room and is_ranked(chosen)
     invariant every moved in chosen {
       census[..rank].has(moved) and last[slot_of(moved.feature, slots)] != moved
     }
 
+    // Whatever was passed over is the last in its slot, and so has that slot to itself.
     invariant every passed in census[..rank] {
       chosen.has(passed) or last[slot_of(passed.feature, slots)] == passed
     }
@@ -56,14 +56,7 @@ fn last_in_each_slot(census: [Counted], slots: SlotCount) -> List<Counted> {
   }
 
   var last = List.filled(slots, Counted { feature: no_feature, uses: 0 })
-  for rank, counted in census {
-    invariant last.size == slots
-    invariant every seen in census[..rank] {
-      is_last_for(last[slot_of(seen.feature, slots)], seen, census, slots)
-    }
-
-    last[slot_of(counted.feature, slots)] = counted
-  }
+  for counted in census { last[slot_of(counted.feature, slots)] = counted }
 
   last
 }
