@@ -18,3 +18,16 @@
 5. Trips held back for testing never influence the weights or the choice of slots.
 6. The reported errors and collisions are the true ones, and the same options always give the same
    report.
+
+## Other rules
+- In a tie, the lower district is ahead, then the earlier hour, then the weather (clear, drizzle,
+  storm, fog), then the road (street, avenue, highway, cobbles, dirt). A feature that leaves a field
+  out is ahead of one that has it.
+- No feature is too rare for a private slot, if there's room when its turn comes.
+- The held-back trips are the ones that are made up after the training trips. A feature that only
+  they have uses the slot that it hashes to, and isn't counted as a collision.
+- The model also has a bias, which isn't a feature and takes no slot.
+- The second model is trained from the start, exactly as the first was, so with `--private-slots 0`
+  they're the same.
+- The report's "private slots" are those in use, which may be fewer than `--private-slots`.
+- A list of features that would be empty is left out of the report.

@@ -1,6 +1,84 @@
 # risktable
 
-Fits a small claims model over hashed combinations of the features of made-up courier trips.
+Fits a small logistic model of the chance that a motorcycle courier's trip ends in a claim.
+
+It makes up trips from a seed. Each has 15 features, which are all the combinations of its district,
+hour, weather and road type. They're hashed into one fixed array of weights, where they collide. A
+second pass moves the most frequent colliding features into a small exact table, which gives each a
+private weight, and the model is fitted again. Both models are then tested on trips that were held
+back.
+
+## Running it
 
     stet build -o tmp/risktable
-    tmp/risktable --help
+    tmp/risktable
+
+That prints:
+
+    Trips               trips  claims
+      for training  1,000,000  50,823
+      held back       250,000  12,634
+
+    Error on held-back trips  log loss  Brier score
+      average claim rate      0.200091     0.047982
+      shared slots only       0.189691     0.046726
+      with private slots      0.188856     0.046611
+      true odds               0.183780     0.046030
+
+    Collisions among 423,176 features   before    after
+      shared slots                       2,048    2,048
+      private slots                          0      512
+      collisions                       421,128  420,616
+      slots with a collision             2,048    2,048
+      features that collide            423,176  422,664
+      their share of all uses          100.00%   45.80%
+
+    Most frequent with a private slot    trips   weight
+      clear                            500,307  -0.3989
+      street                           375,750  -0.3129
+      drizzle                          250,249   0.0123
+      avenue                           249,279  -0.0961
+      clear, street                    188,092   0.0029
+
+    Most frequent that still collide  trips  slot  shared with
+      23h, cobbles                    2,961   138          204
+      21h, fog, street                2,959  1808          213
+      02h, street                     2,958    23          201
+      12h, fog, avenue                2,955  1224          215
+      10h, clear, cobbles             2,951  1516          193
+
+Lower errors are better. "Average claim rate" predicts the same for every trip, and "true odds" are
+the ones that the trips were made up from, which no model can expect to beat. Collisions are counted
+in the training trips. A slot with n features has n - 1 collisions, and a use is one trip having one
+feature. So above, 512 private slots take over half of all uses out of the crowded slots.
+
+`--help` lists the options. This run has room to end every collision:
+
+    tmp/risktable --districts 20 --slots 16384 --private-slots 8000 --top 10
+
+On four cores, the default run takes 0.4 s and 35 MB, and 200 million trips take a minute and 1.8 GB.
+Each trip is held in 8 bytes. The second pass counts every feature that occurs, at about 45 bytes
+each, though the fitted model doesn't need those counts. Running out of memory ends the run. A bad
+option exits with 2, and a report that can't be written exits with 1.
+
+## What's proved
+These hold for every run that finishes.
+- A feature's weight is found in its private slot if it has one, and otherwise in the slot that it
+  hashes to. No other feature is ever sent to a private slot, even one that training never saw.
+- Features are ranked by their counts, and ties by district, hour, weather and road. Private slots
+  are given out in that order: a feature is left sharing only if the table is full of features that
+  are ahead of it.
+- A feature only gets a private slot if it would otherwise still be sharing, and the table never
+  holds more than it has room for.
+- Given the same training trips, the weights and the choice of slots are exactly the same, whatever
+  trips are held back.
+
+## What's only tested
+- Splitting a trip into its features, counting the features and counting the collisions. Each is
+  compared with a plain version.
+- Training and prediction, including that they use just the weights described above. They're
+  compared with a plain version too.
+- The made-up trips, including that `--test-trips` doesn't change the training trips.
+- The errors, the printed report, and that it's the same on every run.
+- That private slots lower the error at the default sizes. They needn't at all sizes: with few trips
+  and many epochs, they overfit.
