@@ -1,5 +1,6 @@
 // These tests run the real main on a simulated machine.
 import server/scenarios { run_command }
+import ./plain_report { Request, expected_lines }
 
 fn with_tool(scene: fn()) { scenarios.run(main, autostart: false, scene) }
 
@@ -89,4 +90,53 @@ test "the number of held-back trips changes no weight and no slot" with scenario
     learned = reports.map(report => report.cut_text("Collisions among").1 else panic("no section"))
     expect reports[0] != reports[1] and learned[0] == learned[1]
   })
+}
+
+fn expect_plain_report(request: Request) {
+  Request { trips, test_trips, districts, slots, private_slots, epochs, top, seed } = request
+  result = run_command(
+    "--trips {trips} --test-trips {test_trips} --districts {districts} --slots {slots} "
+      + "--private-slots {private_slots} --epochs {epochs} --top {top} --seed {seed}"
+  )
+  expect result.exit_code == 0 and result.stderr == ""
+  expect result.stdout.lines().map(line => line.words().list().join(" ")) == expected_lines(request)
+}
+
+// No option has its default or another's value, so one that's ignored or swapped shows. The table
+// ends some slots' collisions and not others', so the report's two columns differ too.
+test "a report in which every option matters agrees with the plain version" with scenarios {
+  with_tool(() => expect_plain_report(Request {
+    trips: 60,
+    test_trips: 90,
+    districts: 4,
+    slots: 300,
+    private_slots: 40,
+    epochs: 7,
+    top: 9,
+    seed: u64.max_value() - 1,
+  }))
+}
+
+type Few = Int where 0 <= it <= 24
+
+test "any small report agrees with the plain version" (
+  seed: u64,
+  extra_trips: Few,
+  extra_test_trips: Few,
+  districts: DistrictCount,
+  extra_slots: u8,
+  private_slots: u8,
+  extra_epochs: Few,
+  top: u8,
+) with scenarios {
+  with_tool(() => expect_plain_report(Request {
+    trips: 1 + extra_trips,
+    test_trips: 1 + extra_test_trips,
+    districts,
+    slots: 1 + Int(extra_slots),
+    private_slots,
+    epochs: 1 + extra_epochs,
+    top,
+    seed,
+  }))
 }

@@ -1,0 +1,136 @@
+// Works out the whole report the slow way, from README.md and NOTES.md. It borrows only the hash
+// and the training from the program, and each of those has tests of its own.
+import ./features { SlotCount, slot_of }
+import ./layout { Layout }
+import ./model { Model }
+import ./trips { Conditions, Trip }
+import ./world { World }
+
+pub data Request {
+  trips: Size,
+  test_trips: Size,
+  districts: Size,
+  slots: SlotCount,
+  private_slots: Size,
+  epochs: Size,
+  top: Size,
+  seed: u64,
+}
+
+// `fields` has the district, hour, weather and road, each counted from 1, or 0 if it's left out.
+data Seen { name: Text, fields: List<Int>, trips: Int }
+
+// Returns the report's lines, with one space between words.
+pub fn expected_lines(request: Request) -> List<Text> {
+  Request { slots, epochs, top, .. } = request
+  world = World { seed: request.seed, districts: u32(request.districts) }
+  training = world.make_trips(request.trips)
+  held_back = copy world.make_trips(request.trips + request.test_trips)[request.trips..]
+
+  all = ranked_features(training)
+  var staying = copy all, moved = List<Seen>()
+  while moved.size < request.private_slots {
+    next = copy colliding(staying, slots).first() else break
+    staying.retain(it => it != next)
+    moved.push(next)
+  }
+
+  hashed = Model.fit(Layout.new(slots, []), training, epochs)
+  refined = Model.fit(Layout.new(slots, moved.map(it => it.packed())), training, epochs)
+  average = (F64(claims(training) + 1) / F64(training.size - claims(training) + 1)).ln()
+  var lines: List<Text> = [
+    "Trips trips claims",
+    "for training {request.trips} {claims(training)}",
+    "held back {request.test_trips} {claims(held_back)}",
+    "",
+    "Error on held-back trips log loss Brier score",
+    "average claim rate {errors(held_back, _ => average)}",
+    "shared slots only {errors(held_back, it => hashed.log_odds(it))}",
+    "with private slots {errors(held_back, it => refined.log_odds(it))}",
+    "true odds {errors(held_back, it => world.log_odds(it))}",
+    "",
+  ]
+  lines += collision_lines(all, staying, slots)
+
+  for rank, seen in moved.first_items(top) {
+    if rank == 0 {
+      lines += ["", "Most frequent with a private slot trips weight"]
+    }
+
+    lines.push("{seen.name} {seen.trips} {refined.weights[slots + rank].to_fixed(4)}")
+  }
+
+  for rank, seen in colliding(staying, slots).first_items(top) {
+    if rank == 0 {
+      lines += ["", "Most frequent that still collide trips slot shared with"]
+    }
+
+    others = staying.count(it => it != seen and it.slot(slots) == seen.slot(slots))
+    lines.push("{seen.name} {seen.trips} {seen.slot(slots)} {others}")
+  }
+
+  lines
+}
+
+fn collision_lines(all: [Seen], staying: [Seen], slots: SlotCount) -> List<Text> {
+  before = colliding(all, slots)
+  after = colliding(staying, slots)
+  [
+    "Collisions among {all.size} features before after",
+    "shared slots {slots} {slots}",
+    "private slots 0 {all.size - staying.size}",
+    "collisions {all.size - slots_used(all, slots)} {staying.size - slots_used(staying, slots)}",
+    "slots with a collision {slots_used(before, slots)} {slots_used(after, slots)}",
+    "features that collide {before.size} {after.size}",
+    "their share of all uses {share(before, all)} {share(after, all)}",
+  ]
+}
+
+fn ranked_features(trips: [Trip]) -> List<Seen> {
+  var by_name = Map<Text, Seen>()
+  for trip in trips {
+    Conditions { district, hour, weather, road } = trip.conditions
+    names: List<Text> = ["district {district}", "{Int(hour).zero_pad(2)}h", weather.name, road.name]
+    values = [Int(district), Int(hour) + 1, Int(weather) + 1, Int(road) + 1]
+    for choice in 1..16 {
+      fields = List.filled_by(4, i => values[i] * ((choice >> i) & 1))
+      name = List.filled_by(4, i => i).filter(i => fields[i] > 0).map(i => names[i]).join(", ")
+      by_name.get_or_insert(name, Seen { name, fields, trips: 0 }).trips += 1
+    }
+  }
+
+  by_name.values().sorted_by(it => (-it.trips, it.fields[..]))
+}
+
+fn Seen.packed(self) -> u32 {
+  u32(@fields[0] * 2048 + @fields[1] * 64 + @fields[2] * 8 + @fields[3])
+}
+
+fn Seen.slot(self, slots: SlotCount) -> u32 { slot_of(@packed(), slots) }
+
+fn colliding(features: [Seen], slots: SlotCount) -> List<Seen> {
+  by_slot = features.group_by(it => it.slot(slots))
+  features.filter(it => by_slot[it.slot(slots)].size > 1)
+}
+
+fn slots_used(features: [Seen], slots: SlotCount) -> Int {
+  Set.of(features.map(it => it.slot(slots))).size
+}
+
+fn share(part: [Seen], all: [Seen]) -> Text {
+  "{(F64(100 * part.sum(it => it.trips)) / F64(all.sum(it => it.trips))).to_fixed(2)}%"
+}
+
+fn claims(trips: [Trip]) -> Int { trips.count(trip => trip.had_claim) }
+
+fn errors(trips: [Trip], log_odds: fn(Conditions) -> F64) -> Text {
+  var log_loss = 0.0, brier = 0.0
+  for trip in trips {
+    odds = log_odds(trip.conditions).exp()
+    chance_of_outcome = (if trip.had_claim { odds } else { 1.0 }) / (1.0 + odds)
+    log_loss -= chance_of_outcome.ln()
+    brier += (1.0 - chance_of_outcome).powi(2)
+  }
+
+  "{(log_loss / F64(trips.size)).to_fixed(6)} {(brier / F64(trips.size)).to_fixed(6)}"
+}
