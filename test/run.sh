@@ -26,6 +26,53 @@ expect_below "$(loss 'with private slots' report)" "$(loss 'shared slots only' w
 "$PROGRAM" > again
 cmp report again
 
+# Nor does it depend on how many cores there are.
+STET_CORES=1 "$PROGRAM" > one_core
+cmp report one_core
+
+# It's the report that README.md shows, so a change to a default, the trips or the hash is noticed.
+diff - report <<'END'
+Trips               trips  claims
+  for training  1,000,000  50,823
+  held back       250,000  12,634
+
+Error on held-back trips  log loss  Brier score
+  average claim rate      0.200091     0.047982
+  shared slots only       0.189691     0.046726
+  with private slots      0.188856     0.046611
+  true odds               0.183780     0.046030
+
+Collisions among 423,176 features   before    after
+  shared slots                       2,048    2,048
+  private slots                          0      512
+  collisions                       421,128  420,616
+  slots with a collision             2,048    2,048
+  features that collide            423,176  422,664
+  their share of all uses          100.00%   45.80%
+
+Most frequent with a private slot    trips   weight
+  clear                            500,307  -0.3989
+  street                           375,750  -0.3129
+  drizzle                          250,249   0.0123
+  avenue                           249,279  -0.0961
+  clear, street                    188,092   0.0029
+
+Most frequent that still collide  trips  slot  shared with
+  23h, cobbles                    2,961   138          204
+  21h, fog, street                2,959  1808          213
+  02h, street                     2,958    23          201
+  12h, fog, avenue                2,955  1224          215
+  10h, clear, cobbles             2,951  1516          193
+END
+
+# A report that can't be written is an error.
+if [ -w /dev/full ]; then
+  code=0
+  "$PROGRAM" --trips 10 --test-trips 10 > /dev/full 2> errors || code=$?
+  [ "$code" = 1 ]
+  grep -q 'the report was lost' errors
+fi
+
 # With the most districts and one shared slot, millions of features move, and one stays behind.
 "$PROGRAM" --districts 1048575 --slots 1 --private-slots 2147483648 > large
 grep -Eq '^  collisions +[0-9],[0-9]{3},[0-9]{3} +0$' large
