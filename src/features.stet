@@ -23,6 +23,18 @@ const hour_bits: u32 = 0x7c0
 const weather_bits: u32 = 0x38
 const road_bits: u32 = 0x7
 
+// A trip has a feature if it agrees with each field that the feature doesn't leave out. This is
+// written without the masks above, so that a slip in one of those can't change it too.
+pub spec fn has_feature(conditions: Conditions, feature: Feature) -> Bool {
+  feature != no_feature
+    and fits(feature / 2048, conditions.district)
+    and fits(feature / 64 % 32, conditions.hour + 1)
+    and fits(feature / 8 % 8, Int(conditions.weather) + 1)
+    and fits(feature % 8, Int(conditions.road) + 1)
+}
+
+spec fn fits(field: Int, value: Int) -> Bool { field == 0 or field == value }
+
 // Returns the feature that has all four fields. The trip's others are parts of it.
 pub inline fn full_feature(conditions: Conditions) -> Feature {
   (conditions.district << 11)
@@ -78,4 +90,10 @@ pub fn describe(feature: Feature) -> Text {
 // Two trips have the same full feature only if all their conditions are the same.
 pub proof fn packing_loses_nothing(a: Conditions, b: Conditions) {
   claim (full_feature(a) == full_feature(b)) == (a == b)
+}
+
+// Splitting a trip gives each feature that it has exactly once, and nothing else.
+pub proof fn splitting_is_exact(conditions: Conditions, feature: Feature) {
+  claim combinations(full_feature(conditions)).count_of(feature)
+    == Int(has_feature(conditions, feature))
 }
