@@ -1,6 +1,6 @@
 // Counts exactly how often each feature occurs, and ranks the features by that.
 import sorted/numbers
-import ./features { Feature, combinations, full_feature }
+import ./features { Feature, combinations, full_feature, has_feature, splitting_is_exact }
 import ./trips { Trip }
 
 // A feature's frequency is kept in 32 bits.
@@ -21,24 +21,99 @@ pub spec fn is_ranked(census: [Counted]) -> Bool {
   }
 }
 
+pub spec fn true_uses(trips: [Trip], feature: Feature) -> Int {
+  trips.count(trip => has_feature(trip.conditions, feature))
+}
+
+// The census has the true count of each feature that the trips have, and has nothing else.
+pub spec fn is_census_of(census: [Counted], trips: [Trip]) -> Bool {
+  (every it in census { it.uses > 0 and it.uses == true_uses(trips, it.feature) })
+    and every feature: Feature {
+      if true_uses(trips, feature) > 0 {
+        any it in census { it.feature == feature }
+      }
+    }
+}
+
 // Returns each feature that the trips have, once.
 pub fn rank_features(trips: [Trip]) -> List<Counted> {
   require trips.size <= max_trips
-  claim is_ranked(result)
+  claim is_ranked(result) and is_census_of(result, trips)
 
   // Many trips are alike, so count whole trips first, and split each kind into features only once.
-  var kinds = Map<Feature, u32>(), uses = Map<Feature, u32>()
-  for trip in trips { kinds.get_or_insert(full_feature(trip.conditions), 0) += 1 }
-  for full, count in kinds {
-    for feature in combinations(full) { uses.get_or_insert(feature, 0) += count }
+  rank(count_features(count_kinds(trips)))
+}
+
+// Counts the trips that have each full feature.
+fn count_kinds(trips: [Trip]) -> Map<Feature, u32> {
+  claim every _, count in result { count > 0 }
+  claim every feature: Feature {
+    uses_among(result.entry_list(), feature) == true_uses(trips, feature)
   }
 
-  rank(uses)
+  var kinds = Map<Feature, u32>()
+  for done, trip in trips {
+    invariant every feature: Feature {
+      uses_among(kinds.entry_list(), feature) == true_uses(trips[..done], feature)
+    }
+
+    prove every feature: Feature {
+      combinations(full_feature(trip.conditions)).count_of(feature)
+        == Int(has_feature(trip.conditions, feature))
+    } by {
+      splitting_is_exact(trip.conditions, feature)
+    }
+
+    kinds.get_or_insert(full_feature(trip.conditions), 0) += 1
+  }
+
+  kinds
+}
+
+fn count_features(kinds: Map<Feature, u32>) -> Map<Feature, u32> {
+  proved require every _, count in kinds { count > 0 }
+  claim every _, count in result { count > 0 }
+  claim every feature: Feature {
+    (result.get(feature) else 0) == uses_among(kinds.entry_list(), feature)
+  }
+
+  var uses = Map<Feature, u32>()
+  spec var done = 0
+  for full, count in kinds {
+    invariant every _, total in uses { total > 0 }
+    invariant 0 <= done <= kinds.size and _rest.entry_list() == kinds.entry_list()[done..]
+    invariant every feature: Feature {
+      (uses.get(feature) else 0) == uses_among(kinds.entry_list()[..done], feature)
+    }
+
+    add_uses(edit uses, combinations(full), count)
+    spec done += 1
+  }
+
+  uses
+}
+
+inline fn add_uses(edit uses: Map<Feature, u32>, features: [Feature], count: u32) {
+  proved require count > 0, every _, total in uses { total > 0 }
+  claim every _, total in uses { total > 0 }
+  claim every feature: Feature {
+    (uses.get(feature) else 0)
+      == ((old uses).get(feature) else 0) + count * features.count_of(feature)
+  }
+
+  for feature in features { uses.get_or_insert(feature, 0) += count }
+}
+
+spec fn uses_among(kinds: [MapEntry<Feature, u32>], feature: Feature) -> Int {
+  kinds.sum(kind => kind.value * combinations(kind.key).count_of(feature))
 }
 
 fn rank(uses: Map<Feature, u32>) -> List<Counted> {
   claim is_ranked(result)
   claim result.size == uses.size and every it in result { uses.get(it.feature) == it.uses }
+  claim every feature, _ in uses {
+    any it in result { it.feature == feature }
+  }
 
   var keys = uses.keys().map(feature => sort_key(Counted { feature, uses: uses[feature] }))
 
