@@ -1,5 +1,7 @@
 // A logistic model: a trip's log odds of a claim are a bias plus the weights of its features.
-import ./features { combinations, features_per_trip, full_feature }
+import ./features {
+  Feature, combinations, features_per_trip, full_feature, has_feature, splitting_is_exact,
+}
 import ./layout { Layout }
 import ./trips { Conditions, Trip }
 
@@ -18,19 +20,14 @@ pub type Model {
 // Fits by stochastic gradient descent on the log loss. Each epoch takes the trips in order.
 pub simd fn Model.fit(take layout: Layout, trips: [Trip], epochs: Size) -> Model {
   claim result.layout == old layout
+  claim same as plain_fit
 
   var weights = List.filled(layout.weight_count(), F32(0)), bias = F32(average_log_odds(trips))
   var steps_left = F64(epochs) * F64(trips.size)
   rate_per_step = first_rate / steps_left
   for _ in 0..epochs {
     for trip in trips {
-      positions = positions_of(layout, trip.conditions)
-      predicted = 1.0 / (1.0 + (-(total(weights, positions) + bias)).exp())
-      change = F32(rate_per_step * steps_left) * (F32(Int(trip.had_claim)) - predicted)
-
-      // If two of this trip's features share a slot, it counted twice, and so it changes twice.
-      for position in positions { weights[position] += change }
-      bias += change
+      learn_from(trip, layout, edit weights, edit bias, F32(rate_per_step * steps_left))
       steps_left -= 1.0
     }
   }
@@ -38,8 +35,38 @@ pub simd fn Model.fit(take layout: Layout, trips: [Trip], epochs: Size) -> Model
   Model { layout, bias, weights }
 }
 
+// Takes one step of gradient descent.
+inline fn learn_from(trip: Trip, layout: Layout, edit weights: [F32], edit bias: F32, rate: F32) {
+  proved require weights.size == layout.weight_count()
+  claim same as plain_learn_from
+
+  // A trip changes no weight but those of its own features.
+  claim every at in 0..weights.size {
+    is_used_by(trip.conditions, layout, at) or identical(weights[at], (old weights)[at])
+  }
+
+  positions = positions_of(layout, trip.conditions)
+  proof total_is_plain(layout, weights, bias, trip.conditions, positions)
+  predicted = 1.0 / (1.0 + (-(total(weights, positions) + bias)).exp())
+  change = rate * (F32(Int(trip.had_claim)) - predicted)
+
+  // If two of this trip's features share a slot, it counted twice, and so it changes twice.
+  for position in positions { weights[position] += change }
+  bias += change
+}
+
+spec fn is_used_by(conditions: Conditions, layout: Layout, position: Int) -> Bool {
+  any feature: Feature {
+    has_feature(conditions, feature) and layout.position(feature) == position
+  }
+}
+
 pub fn Model.log_odds(self, conditions: Conditions) -> F64 {
-  total(@weights, positions_of(@layout, conditions)) + @bias
+  claim identical(result, F64(plain_log_odds(@layout, @weights, @bias, conditions)))
+
+  positions = positions_of(@layout, conditions)
+  proof total_is_plain(@layout, @weights, @bias, conditions, positions)
+  total(@weights, positions) + @bias
 }
 
 // Counting one more trip of each kind keeps this finite when no trip had a claim, or all did.
@@ -49,6 +76,18 @@ pub fn average_log_odds(trips: [Trip]) -> F64 {
 }
 
 inline fn positions_of(layout: Layout, conditions: Conditions) -> Positions {
+  claim every k in 0..features_per_trip {
+    result[k] == layout.position(combinations(full_feature(conditions))[k])
+  }
+
+  claim every position in result { is_used_by(conditions, layout, position) } by {
+    prove every feature in combinations(full_feature(conditions)) {
+      has_feature(conditions, feature)
+    } by {
+      splitting_is_exact(conditions, feature)
+    }
+  }
+
   var positions = combinations(full_feature(conditions))
   for edit item in positions { item = layout.position(item) }
   positions
@@ -58,4 +97,61 @@ inline fn total(weights: [F32], positions: Positions) -> F32 {
   var sum = F32(0)
   for position in positions { sum += weights[position] }
   sum
+}
+
+// The plain versions below never run. They say which weights may be read and changed: one for each
+// of the trip's features, which is looked up as it's needed. Don't merge them with the code above,
+// or one slip would change both.
+fn plain_log_odds(layout: Layout, weights: [F32], bias: F32, conditions: Conditions) -> F32 {
+  proved require weights.size == layout.weight_count()
+  claim never panics
+
+  var sum = F32(0)
+  for feature in combinations(full_feature(conditions)) { sum += weights[layout.position(feature)] }
+  sum + bias
+}
+
+fn plain_learn_from(trip: Trip, layout: Layout, edit weights: [F32], edit bias: F32, rate: F32) {
+  proved require weights.size == layout.weight_count()
+  claim never panics
+
+  predicted = 1.0 / (1.0 + (-plain_log_odds(layout, weights, bias, trip.conditions)).exp())
+  change = rate * (F32(Int(trip.had_claim)) - predicted)
+  for feature in combinations(full_feature(trip.conditions)) {
+    weights[layout.position(feature)] += change
+  }
+
+  bias += change
+}
+
+fn plain_fit(take layout: Layout, trips: [Trip], epochs: Size) -> Model {
+  var weights = List.filled(layout.weight_count(), F32(0)), bias = F32(average_log_odds(trips))
+  var steps_left = F64(epochs) * F64(trips.size)
+  rate_per_step = first_rate / steps_left
+  for _ in 0..epochs {
+    for trip in trips {
+      plain_learn_from(trip, layout, edit weights, edit bias, F32(rate_per_step * steps_left))
+      steps_left -= 1.0
+    }
+  }
+
+  Model { layout, bias, weights }
+}
+
+proof fn total_is_plain(
+  layout: Layout,
+  weights: [F32],
+  bias: F32,
+  conditions: Conditions,
+  positions: Positions,
+) {
+  require weights.size == layout.weight_count()
+  require every k in 0..features_per_trip {
+    positions[k] == layout.position(combinations(full_feature(conditions))[k])
+  }
+
+  claim identical(
+    total(weights, positions) + bias,
+    plain_log_odds(layout, weights, bias, conditions),
+  )
 }
