@@ -1,7 +1,7 @@
 // One run of the experiment: learn from the first trips, and test on the rest.
 import parallel
-import ./census { Counted, is_ranked, max_trips, rank_features }
-import ./features { SlotCount }
+import ./census { Counted, is_census_of, is_ranked, max_trips, rank_features, true_uses }
+import ./features { Feature, SlotCount, slot_of }
 import ./layout { Layout }
 import ./model { Model, average_log_odds }
 import ./promotion { choose_private }
@@ -22,6 +22,9 @@ pub data Study { training: Tally, held_back: Tally, learned: Learned, errors: Er
 // The world is only used to score the true odds, for comparison.
 pub fn Study.run(world: World, trips: [Trip], training_count: Size, settings: Settings) -> Study {
   require training_count < trips.size, training_count <= max_trips
+  claim identical(result.learned, learn(trips[..training_count], settings))
+  claim is_tally_of(result.training, trips[..training_count])
+  claim is_tally_of(result.held_back, trips[training_count..])
 
   training = trips[..training_count]
   held_back = trips[training_count..]
@@ -55,10 +58,17 @@ pub proof fn held_back_trips_teach_nothing(
 
 // Both models start from nothing and get the same training, so only their layouts differ.
 fn learn(training: [Trip], settings: Settings) -> Learned {
-  claim is_ranked(result.census)
+  claim is_ranked(result.census) and is_census_of(result.census, training)
+  claim result.hashed.layout.slots == settings.slots and result.hashed.layout.private.is_empty()
   claim result.refined.layout.slots == settings.slots
   claim result.refined.layout.private
     == choose_private(result.census, settings.slots, settings.private_slots).map(it => it.feature)
+  claim identical(result.hashed, Model.fit(result.hashed.layout, training, settings.epochs))
+  claim identical(result.refined, Model.fit(result.refined.layout, training, settings.epochs))
+
+  // These two are about the trips and the weights, and don't depend on how the slots were chosen.
+  claim is_fair(result.refined.layout, training, settings.private_slots)
+  claim wastes_nothing(result.refined.layout, training, settings.private_slots)
 
   Settings { slots, private_slots, epochs } = settings
   census = rank_features(training)
@@ -68,6 +78,40 @@ fn learn(training: [Trip], settings: Settings) -> Learned {
     () => Model.fit(Layout.new(slots, private), training, epochs),
   )
   Learned { average_log_odds: average_log_odds(training), census, hashed, refined }
+}
+
+// If two features of the training trips still use one weight, the table is full, and all that's in
+// it is more frequent than they are, or wins the tie.
+spec fn is_fair(layout: Layout, training: [Trip], room: Int) -> Bool {
+  every left: Feature {
+    every rival: Feature {
+      if left != rival
+          and true_uses(training, left) > 0
+          and true_uses(training, rival) > 0
+          and layout.position(left) == layout.position(rival) {
+        layout.private.size == room and every moved in layout.private {
+          true_uses(training, moved) > true_uses(training, left)
+            or (true_uses(training, moved) == true_uses(training, left) and moved < left)
+        }
+      }
+    }
+  }
+}
+
+// Each private slot holds a different feature of the training trips, whose shared slot is still
+// used by another.
+spec fn wastes_nothing(layout: Layout, training: [Trip], room: Int) -> Bool {
+  layout.private.size <= room
+    and layout.private.all_distinct(feature => feature)
+    and every moved in layout.private {
+      true_uses(training, moved) > 0 and any rival: Feature {
+        true_uses(training, rival) > 0 and layout.position(rival) == slot_of(moved, layout.slots)
+      }
+    }
+}
+
+spec fn is_tally_of(found: Tally, trips: [Trip]) -> Bool {
+  found.trips == trips.size and found.claims == trips.count(trip => trip.had_claim)
 }
 
 fn tally(trips: [Trip]) -> Tally {
