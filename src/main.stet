@@ -32,6 +32,24 @@ data Options {
 Options is cli.Cli
 
 fn main() -> u8 {
+  // The trips, the study and the report each get the options that were given.
+  claim before Study.run(studied, all_trips, training_count, used) {
+    any cli.read<Options>(_, _, _, _, _) returned given {
+      studied.seed == given.seed
+        and studied.districts == given.districts
+        and last World.make_trips(studied, given.trips + given.test_trips) returned all_trips
+        and training_count == given.trips
+        and used.slots == given.slots
+        and used.private_slots == given.private_slots
+        and used.epochs == given.epochs
+    }
+  }
+
+  claim before report.render(shown, top) {
+    (last Study.run returned found and identical(found, shown))
+      and any cli.read<Options>(_, _, _, _, _) returned given { top == given.top }
+  }
+
   options = cli.read<Options>("risktable") catch e { return cli.report(e) }
   world = World { seed: options.seed, districts: u32(options.districts) }
   trips = world.make_trips(options.trips + options.test_trips)

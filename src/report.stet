@@ -1,12 +1,22 @@
 // Turns a study into the text that's printed.
 import unicode
-import ./collisions { Collisions }
+import ./collisions { Collisions, are_collisions_of }
 import ./features { describe, features_per_trip }
 import ./score { Score }
 import ./study { Study }
 
 // Each list of features has at most `top` rows, and an empty one is left out.
 pub fn render(study: Study, top: Size) -> Text {
+  // The collisions that are handed on for printing are those of the right model.
+  claim before collisions_section(_, first, second) {
+    are_collisions_of(first, study.learned.census, study.learned.hashed.layout, 0)
+      and are_collisions_of(second, study.learned.census, study.learned.refined.layout, top)
+  }
+
+  claim before sharers_section(found) {
+    are_collisions_of(found, study.learned.census, study.learned.refined.layout, top)
+  }
+
   learned = study.learned
   before = Collisions.of(learned.census, learned.hashed.layout, 0)
   after = Collisions.of(learned.census, learned.refined.layout, top)
