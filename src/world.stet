@@ -41,22 +41,57 @@ fn repeated_hours(shares: [Size]) -> List<Hour> {
 // The seed decides both the trips and how dangerous each district is.
 pub data World { seed: u64, districts: District }
 
-// Asking for more trips only adds to the end of the list.
+// A trip depends only on the world and its place in the list.
 pub fn World.make_trips(self, count: Size) -> List<Trip> {
+  claim result.size == count and every at, trip in result { trip == @trip_at(at) }
+
   blank = Conditions { district: 1, hour: 0, weather: :clear, road: :street }
   var made = List.filled(count, Trip { conditions: blank, had_claim: false })
   made.parallel_chunks(block_size, (start, edit block) => {
-    var rng = random.stream(@seed, start / block_size)
-    for edit trip in block {
-      conditions = @draw_conditions(edit rng)
-      trip = Trip {
-        conditions,
-        had_claim: rng.chance(1.0 / (1.0 + (-@log_odds(conditions)).exp())),
-      }
-    }
+    invariant every at in 0..min(start, count) { made[at] == @trip_at(at) }
+
+    @fill_block(start / block_size, edit block)
   })
 
   made
+}
+
+// The number of trips that are held back can't change the training trips, which come first.
+pub proof fn more_trips_only_add_to_the_end(world: World, fewer: Size, more: Size) {
+  require fewer <= more
+  claim world.make_trips(more)[..fewer] == world.make_trips(fewer)
+}
+
+fn World.fill_block(self, number: Size, edit block: [Trip]) {
+  claim every at, trip in block { trip == @draw_trip(@stream_after(number, at)).0 }
+
+  var rng = random.stream(@seed, number)
+  for done in 0..block.size {
+    invariant identical(rng, @stream_after(number, done))
+    invariant every at in 0..done { block[at] == @draw_trip(@stream_after(number, at)).0 }
+
+    (block[done], rng) = @draw_trip(rng)
+  }
+}
+
+// Returns the stream too, and doesn't edit it, so that claims can call this.
+inline fn World.draw_trip(self, take rng: random.Rng) -> (Trip, random.Rng) {
+  conditions = @draw_conditions(edit rng)
+  had_claim = rng.chance(1.0 / (1.0 + (-@log_odds(conditions)).exp()))
+  (Trip { conditions, had_claim }, rng)
+}
+
+spec fn World.trip_at(self, at: Size) -> Trip {
+  @draw_trip(@stream_after(at / block_size, at % block_size)).0
+}
+
+// The state of a block's stream once that many trips have been drawn from it.
+spec fn World.stream_after(self, number: Size, trips: Int) -> random.Rng {
+  if trips <= 0 {
+    random.stream(@seed, number)
+  } else {
+    @draw_trip(@stream_after(number, trips - 1)).1
+  }
 }
 
 inline fn World.draw_conditions(self, edit rng: random.Rng) -> Conditions {
