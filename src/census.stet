@@ -80,8 +80,6 @@ fn count_features(kinds: Map<Feature, u32>) -> Map<Feature, u32> {
   var uses = Map<Feature, u32>()
   spec var done = 0
   for full, count in kinds {
-    invariant every _, total in uses { total > 0 }
-    invariant 0 <= done <= kinds.size and _rest.entry_list() == kinds.entry_list()[done..]
     invariant every feature: Feature {
       (uses.get(feature) else 0) == uses_among(kinds.entry_list()[..done], feature)
     }

@@ -65,6 +65,8 @@ pub fn Model.log_odds(self, conditions: Conditions) -> F64 {
   claim identical(result, F64(plain_log_odds(@layout, @weights, @bias, conditions)))
 
   positions = positions_of(@layout, conditions)
+
+  // Without this, the proof has to search through all 15 lookups.
   proof total_is_plain(@layout, @weights, @bias, conditions, positions)
   total(@weights, positions) + @bias
 }
@@ -84,6 +86,7 @@ inline fn positions_of(layout: Layout, conditions: Conditions) -> Positions {
     prove every feature in combinations(full_feature(conditions)) {
       has_feature(conditions, feature)
     } by {
+      // This ties the masks that the code uses to the meaning of a feature.
       splitting_is_exact(conditions, feature)
     }
   }
