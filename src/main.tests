@@ -117,6 +117,19 @@ test "a report in which every option matters agrees with the plain version" with
   }))
 }
 
+test "long lists and counts in the thousands agree with the plain version" with scenarios {
+  with_tool(() => expect_plain_report(Request {
+    trips: 3000,
+    test_trips: 1000,
+    districts: 1,
+    slots: 1,
+    private_slots: each(2, 310),
+    epochs: 1,
+    top: 400,
+    seed: 3,
+  }))
+}
+
 type Few = Int where 0 <= it <= 24
 
 test "any small report agrees with the plain version" (

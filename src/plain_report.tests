@@ -40,8 +40,8 @@ pub fn expected_lines(request: Request) -> List<Text> {
   average = (F64(claims(training) + 1) / F64(training.size - claims(training) + 1)).ln()
   var lines: List<Text> = [
     "Trips trips claims",
-    "for training {request.trips} {claims(training)}",
-    "held back {request.test_trips} {claims(held_back)}",
+    row("for training", request.trips, claims(training)),
+    row("held back", request.test_trips, claims(held_back)),
     "",
     "Error on held-back trips log loss Brier score",
     "average claim rate {errors(held_back, _ => average)}",
@@ -57,7 +57,7 @@ pub fn expected_lines(request: Request) -> List<Text> {
       lines += ["", "Most frequent with a private slot trips weight"]
     }
 
-    lines.push("{seen.name} {seen.trips} {refined.weights[slots + rank].to_fixed(4)}")
+    lines.push("{seen.name} {seen.trips.with_commas()} {refined.weights[slots + rank].to_fixed(4)}")
   }
 
   for rank, seen in colliding(staying, slots).first_items(top) {
@@ -66,7 +66,7 @@ pub fn expected_lines(request: Request) -> List<Text> {
     }
 
     others = staying.count(it => it != seen and it.slot(slots) == seen.slot(slots))
-    lines.push("{seen.name} {seen.trips} {seen.slot(slots)} {others}")
+    lines.push("{seen.name} {seen.trips.with_commas()} {seen.slot(slots)} {others.with_commas()}")
   }
 
   lines
@@ -76,14 +76,18 @@ fn collision_lines(all: [Seen], staying: [Seen], slots: SlotCount) -> List<Text>
   before = colliding(all, slots)
   after = colliding(staying, slots)
   [
-    "Collisions among {all.size} features before after",
-    "shared slots {slots} {slots}",
-    "private slots 0 {all.size - staying.size}",
-    "collisions {all.size - slots_used(all, slots)} {staying.size - slots_used(staying, slots)}",
-    "slots with a collision {slots_used(before, slots)} {slots_used(after, slots)}",
-    "features that collide {before.size} {after.size}",
+    "Collisions among {all.size.with_commas()} features before after",
+    row("shared slots", slots, slots),
+    row("private slots", 0, all.size - staying.size),
+    row("collisions", all.size - slots_used(all, slots), staying.size - slots_used(staying, slots)),
+    row("slots with a collision", slots_used(before, slots), slots_used(after, slots)),
+    row("features that collide", before.size, after.size),
     "their share of all uses {share(before, all)} {share(after, all)}",
   ]
+}
+
+fn row(label: Str, first: Int, second: Int) -> Text {
+  "{label} {first.with_commas()} {second.with_commas()}"
 }
 
 fn ranked_features(trips: [Trip]) -> List<Seen> {

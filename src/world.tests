@@ -33,3 +33,10 @@ test "claims happen about as often as the true odds say" {
 
   expect (F64(claims) - expected).abs() < 3.0 * expected.sqrt()
 }
+
+test "the seed decides both where the trips go and how dangerous that is" {
+  other = World { ..city, seed: 2 }
+  conditions = city.make_trips(20).map(trip => trip.conditions)
+  expect conditions != other.make_trips(20).map(trip => trip.conditions)
+  expect conditions.all(it => city.log_odds(it) != other.log_odds(it))
+}
