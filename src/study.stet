@@ -77,6 +77,18 @@ fn learn(training: [Trip], settings: Settings) -> Learned {
     () => Model.fit(Layout.new(slots, []), training, epochs),
     () => Model.fit(Layout.new(slots, private), training, epochs),
   )
+
+  // The proof that nothing is wasted takes a long search without these steps.
+  spec chosen = choose_private(census, slots, private_slots)
+  prove every it in census { private.has(it.feature) == chosen.has(it) }
+
+  // The rival that made a feature move is still in the slot that it left.
+  prove every moved in chosen {
+    any rival in census {
+      refined.layout.position(rival.feature) == slot_of(moved.feature, slots)
+    }
+  }
+
   Learned { average_log_odds: average_log_odds(training), census, hashed, refined }
 }
 
