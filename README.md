@@ -62,23 +62,53 @@ each, though the fitted model doesn't need those counts. Running out of memory e
 option exits with 2, and a report that can't be written exits with 1.
 
 ## What's proved
-These hold for every run that finishes.
+These hold for every run that finishes. That a run does finish isn't proved.
+
+**One weight for each feature**
+- A trip is split into each combination of its conditions exactly once, and nothing else.
 - A feature's weight is found in its private slot if it has one, and otherwise in the slot that it
   hashes to. No other feature is ever sent to a private slot, even one that training never saw.
-- Features are ranked by their counts, and ties by district, hour, weather and road. Private slots
-  are given out in that order: a feature is left sharing only if the table is full of features that
-  are ahead of it.
-- A feature only gets a private slot if it would otherwise still be sharing, and the table never
-  holds more than it has room for.
+- A prediction is the bias plus that one weight for each of the trip's features. Training on a trip
+  adds the same amount to the bias and to each feature's weight, and changes no other weight.
+  Whether that's the right amount is only tested.
+
+**Private slots**
+- The second pass finds every feature of the training trips and no other, with its true count.
+- If two of those features still share a weight, the table is full of features that are more
+  frequent than both, or that win the tie by district, hour, weather and road.
+- Each private slot holds a different feature of the training trips, which would otherwise still be
+  sharing. The table never holds more than it has room for.
+
+**Held-back trips**
 - Given the same training trips, the weights and the choice of slots are exactly the same, whatever
   trips are held back.
+- Making up more trips never changes the earlier ones, so `--test-trips` can't change the training
+  trips.
+
+**The report's numbers**
+- Once the options are read, each is passed on unchanged. Both models are fitted to all the training
+  trips, for as many epochs as were asked for, and the first has no private slots.
+- The trips and claims are counted from the right trips.
+- For each model, the counts of collisions, of slots with one, of features that collide and of their
+  uses are the true ones. So is the list of the most frequent that still collide, with each one's
+  slot and how many it's shared with.
+- These proofs stop before the numbers are turned into text. Putting each in the right row and
+  column is only tested.
 
 ## What's only tested
-- Splitting a trip into its features, counting the features and counting the collisions. Each is
-  compared with a plain version.
-- Training and prediction, including that they use just the weights described above. They're
-  compared with a plain version too.
-- The made-up trips, including that `--test-trips` doesn't change the training trips.
-- The errors, the printed report, and that it's the same on every run.
+- The printed report, including the percentages, the features' names and the list of private
+  weights. Every word is compared with a plain version, for generated options. That version borrows
+  the program's trips, hash and training.
+- The arithmetic of training: the first bias, the learning rate and the size of each step. It's
+  compared with a plain version in double precision.
+- The log loss and the Brier score, and that they're measured on the held-back trips.
+- That the hash spreads features evenly, and that the made-up trips follow the true odds.
+- That each private slot lowers the number of collisions by exactly one.
+- Reading the options, their defaults and the exit codes.
+- That the default report is the one above on every run, on one core or several.
 - That private slots lower the error at the default sizes. They needn't at all sizes: with few trips
   and many epochs, they overfit.
+
+## What's checked as it runs
+An option that's out of range is refused. Each index, sum and precondition that the compiler can't
+prove safe is checked, and would end the run with a panic if it were wrong.
