@@ -84,6 +84,8 @@ These hold for every run that finishes. That a run does finish isn't proved.
   trips are held back.
 - Making up more trips never changes the earlier ones, so `--test-trips` can't change the training
   trips.
+- Errors are measured on all the held-back trips and no others, and no model is fitted to those
+  trips first.
 
 **The report's numbers**
 - Once the options are read, each is passed on unchanged. Both models are fitted to all the training
@@ -101,7 +103,7 @@ These hold for every run that finishes. That a run does finish isn't proved.
   the program's trips, hash and training.
 - The arithmetic of training: the first bias, the learning rate and the size of each step. It's
   compared with a plain version in double precision.
-- The log loss and the Brier score, and that they're measured on the held-back trips.
+- The arithmetic of the log loss and the Brier score, and that each model is given its own.
 - That the hash spreads features evenly, and that the made-up trips follow the true odds.
 - That each private slot lowers the number of collisions by exactly one.
 - Reading the options, their defaults and the exit codes.

@@ -23,20 +23,28 @@ pub data Study { training: Tally, held_back: Tally, learned: Learned, errors: Er
 pub fn Study.run(world: World, trips: [Trip], training_count: Size, settings: Settings) -> Study {
   require training_count < trips.size, training_count <= max_trips
   claim identical(result.learned, learn(trips[..training_count], settings))
+  claim identical(result.errors, measure_errors(result.learned, world, trips[training_count..]))
   claim is_tally_of(result.training, trips[..training_count])
   claim is_tally_of(result.held_back, trips[training_count..])
 
   training = trips[..training_count]
   held_back = trips[training_count..]
   learned = learn(training, settings)
-  errors = Errors {
+  errors = measure_errors(learned, world, held_back)
+  Study { training: tally(training), held_back: tally(held_back), learned, errors }
+}
+
+fn measure_errors(learned: Learned, world: World, held_back: [Trip]) -> Errors {
+  // Every error is measured on all the held-back trips, and nothing is learned from them first.
+  claim before Score.of(scored_on, _) { scored_on == held_back }
+  claim Model.fit never called and average_log_odds never called
+
+  Errors {
     average: Score.of(held_back, _ => learned.average_log_odds),
     hashed: Score.of(held_back, conditions => learned.hashed.log_odds(conditions)),
     refined: Score.of(held_back, conditions => learned.refined.log_odds(conditions)),
     truth: Score.of(held_back, conditions => world.log_odds(conditions)),
   }
-
-  Study { training: tally(training), held_back: tally(held_back), learned, errors }
 }
 
 // Whichever trips are held back, and however many, exactly the same things are learned.
