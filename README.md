@@ -58,8 +58,9 @@ feature. So above, 512 private slots take over half of all uses out of the crowd
 
 On four cores, the default run takes 0.4 s and 35 MB, and 200 million trips take a minute and 1.8 GB.
 Each trip is held in 8 bytes. The second pass counts every feature that occurs, at about 45 bytes
-each, though the fitted model doesn't need those counts. Running out of memory ends the run. A bad
-option exits with 2, and a report that can't be written exits with 1.
+each, though the fitted model doesn't need those counts. Each shared slot takes up to 12 bytes.
+Sizes aren't checked against the machine's memory, and running out ends the run. A bad option
+exits with 2, and a report that can't be written exits with 1.
 
 ## What's proved
 These hold for every run that finishes. That a run does finish isn't proved.
@@ -69,8 +70,9 @@ These hold for every run that finishes. That a run does finish isn't proved.
 - A feature's weight is found in its private slot if it has one, and otherwise in the slot that it
   hashes to. No other feature is ever sent to a private slot, even one that training never saw.
 - A prediction is the bias plus that one weight for each of the trip's features. Training on a trip
-  adds the same amount to the bias and to each feature's weight, and changes no other weight.
-  Whether that's the right amount is only tested.
+  adds the same amount to the bias and to each feature's weight, and changes no other weight. So a
+  slot that two of the trip's features share gets it twice. Whether it's the right amount is only
+  tested.
 
 **Private slots**
 - The second pass finds every feature of the training trips and no other, with its true count.
@@ -92,8 +94,9 @@ These hold for every run that finishes. That a run does finish isn't proved.
   trips, for as many epochs as were asked for, and the first has no private slots.
 - The trips and claims are counted from the right trips.
 - For each model, the counts of collisions, of slots with one, of features that collide and of their
-  uses are the true ones. So is the list of the most frequent that still collide, with each one's
-  slot and how many it's shared with.
+  uses are the true ones for the training trips. So is the list of the most frequent that still
+  collide, with each one's slot and how many it's shared with. A feature that only the held-back
+  trips have isn't counted, and may share a slot even when no collision is reported.
 - These proofs stop before the numbers are turned into text. Putting each in the right row and
   column is only tested.
 
