@@ -1,19 +1,12 @@
 # Notes
 
 ## Open questions about the spec
-- **Is a feature still "colliding" once everything else in its slot has moved out?** We say no. It
-  already has a weight to itself, so it stays, and the private slot goes to the next feature in
-  line. The other reading would move every frequent feature that collided at the start.
-- **Should the report count features that only the held-back trips have?** We say no: collisions are
-  counted in the training trips, and such a feature uses the slot that it hashes to. So
-  `--private-slots 500000` reports no collisions, though 24,572 of the 250,000 held-back trips have
-  a new feature that borrows another's weight. The report could have a row for those.
-- **Should private slots be kept when they make the error worse?** We keep them, since the spec
-  chooses by frequency alone, and nothing holds back a rare feature's weight. With
-  `--trips 2000 --epochs 200 --slots 16`, they raise the log loss from 0.200 to 0.222. A least
-  frequency or a penalty on large weights would be the alternative.
-- **Where do the "made-up trips" come from?** The command makes them up from a seed. It reads no
-  file of trips, and doesn't save the model.
+- **May another column hold bytes that aren't UTF-8?** We say no. Other columns "may hold anything",
+  but the file has to be UTF-8, so one that was saved as Latin-1 is refused at its first such line.
+- **May a column that isn't needed be repeated?** We say yes. Only the needed columns have to be
+  named once. So pricing a file that already has a `chance` column gives it a second one.
+- **Should `--save` refuse the file that `--from` names?** It doesn't, since the ticket lets it
+  replace any earlier file. So `--from a.csv --save a.csv` replaces the trips with their model.
 
 ## Rules that must always hold
 1. Each feature uses exactly one weight: its private one if it has one, and otherwise the one in
@@ -26,13 +19,23 @@
 5. Trips held back for testing never influence the weights or the choice of slots.
 6. The reported errors and collisions are the true ones, and the same options always give the same
    report.
+7. A saved model gives a trip exactly the chance that it gave before saving, whatever other trips
+   are asked about.
+8. Given the same training trips and settings, the saved model is the same, byte for byte, whatever
+   trips are held back.
+9. Every trip in a file is used exactly once, as written, or the whole file is refused.
+10. An earlier file is only replaced by a whole model, and the report is only printed after that.
+11. A model that's cut short or lengthened, or has any one byte changed, is refused.
+12. A run that refuses a file, or can't read or write one, prints nothing on standard output.
 
 ## Other rules
+- A feature that's left alone in its slot no longer collides. It stays there, and the private slot
+  goes to the next feature in line.
 - In a tie, the lower district is ahead, then the earlier hour, then the weather (clear, drizzle,
   storm, fog), then the road (street, avenue, highway, cobbles, dirt). A feature that leaves a field
   out is ahead of one that has it.
 - No feature is too rare for a private slot, if there's room when its turn comes.
-- The held-back trips are the ones that are made up after the training trips.
+- When trips are made up, the held-back ones are those that come after the training trips.
 - "Average claim rate" is that of the training trips, counting one more trip with a claim and one
   more without, so that it's never 0 or 1.
 - The model also has a bias, which isn't a feature and takes no slot.
@@ -41,3 +44,12 @@
 - The report's "private slots" are those in use, which may be fewer than `--private-slots`.
 - Shares are rounded to two places, so "0.00%" can appear while a few collisions remain.
 - A list of features that would be empty is left out of the report.
+- `claim` is a number like the others, so `01` is a claim.
+- A line of spaces, of commas or of `""` isn't empty, and so is a row.
+- A quote inside an unquoted value is broken quoting, and so is a carriage return outside quotes
+  that no line feed follows.
+- A row's quoting is checked first, then how many values it has, and then those values from left to
+  right. If a row has several lines, the message gives the line of the fault, and then the line that
+  the row starts on, if that's another.
+- A file with no header is refused at line 1.
+- If the model and the trips to price are both bad, only the model is reported.
