@@ -35,9 +35,10 @@ fn main() -> u8 {
   // The trips, the study and the report each get the options that were given.
   claim before Study.run(studied, all_trips, training_count, used) {
     any cli.read<Options>(_, _, _, _, _) returned given {
-      studied.seed == given.seed
-        and studied.districts == given.districts
-        and last World.make_trips(studied, given.trips + given.test_trips) returned all_trips
+      studied is some(city)
+        and city.seed == given.seed
+        and city.districts == given.districts
+        and last World.make_trips(city, given.trips + given.test_trips) returned all_trips
         and training_count == given.trips
         and used.slots == given.slots
         and used.private_slots == given.private_slots

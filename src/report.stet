@@ -40,13 +40,14 @@ fn trips_section(study: Study) -> Text {
 }
 
 fn errors_section(study: Study) -> Text {
-  section([
+  var rows: List<List<Text>> = [
     ["Error on held-back trips", "log loss", "Brier score"],
     score_row("average claim rate", study.errors.average),
     score_row("shared slots only", study.errors.hashed),
     score_row("with private slots", study.errors.refined),
-    score_row("true odds", study.errors.truth),
-  ])
+  ]
+  if study.errors.truth is some(truth) { rows.push(score_row("true odds", truth)) }
+  section(rows)
 }
 
 fn score_row(name: Str, score: Score) -> List<Text> {

@@ -16,11 +16,11 @@ pub data Settings { slots: SlotCount, private_slots: Size, epochs: Size }
 pub data Learned { average_log_odds: F64, census: List<Counted>, hashed: Model, refined: Model }
 
 pub data Tally { trips: Int, claims: Int }
-pub data Errors { average: Score, hashed: Score, refined: Score, truth: Score }
+pub data Errors { average: Score, hashed: Score, refined: Score, truth: Score? }
 pub data Study { training: Tally, held_back: Tally, learned: Learned, errors: Errors }
 
-// The world is only used to score the true odds, for comparison.
-pub fn Study.run(world: World, trips: [Trip], training_count: Size, settings: Settings) -> Study {
+// The world is only used to score the true odds, for comparison. Real trips have none.
+pub fn Study.run(world: World?, trips: [Trip], training_count: Size, settings: Settings) -> Study {
   require training_count < trips.size, training_count <= max_trips
   claim identical(result.learned, learn(trips[..training_count], settings))
   claim identical(result.errors, measure_errors(result.learned, world, trips[training_count..]))
@@ -34,7 +34,7 @@ pub fn Study.run(world: World, trips: [Trip], training_count: Size, settings: Se
   Study { training: tally(training), held_back: tally(held_back), learned, errors }
 }
 
-fn measure_errors(learned: Learned, world: World, held_back: [Trip]) -> Errors {
+fn measure_errors(learned: Learned, world: World?, held_back: [Trip]) -> Errors {
   // Every error is measured on all the held-back trips, and nothing is learned from them first.
   claim before Score.of(scored_on, _) { scored_on == held_back }
   claim Model.fit never called and average_log_odds never called
@@ -43,13 +43,13 @@ fn measure_errors(learned: Learned, world: World, held_back: [Trip]) -> Errors {
     average: Score.of(held_back, _ => learned.average_log_odds),
     hashed: Score.of(held_back, conditions => learned.hashed.log_odds(conditions)),
     refined: Score.of(held_back, conditions => learned.refined.log_odds(conditions)),
-    truth: Score.of(held_back, conditions => world.log_odds(conditions)),
+    truth: world.map(known => Score.of(held_back, conditions => known.log_odds(conditions))),
   }
 }
 
 // Whichever trips are held back, and however many, exactly the same things are learned.
 pub proof fn held_back_trips_teach_nothing(
-  world: World,
+  world: World?,
   these: [Trip],
   those: [Trip],
   training_count: Size,

@@ -13,6 +13,14 @@ test "changing the held-back trips changes the errors, and nothing that's learne
   expect two.held_back == Tally { trips: 50, claims: 50 } and two.training.trips == 300
 }
 
+test "without a world, only the true odds are missing" {
+  trips = city.make_trips(200)
+  made_up = Study.run(city, trips, 150, small)
+  expect made_up.errors.truth is not none
+  expect Study.run(none, trips, 150, small)
+    == Study { ..made_up, errors: Errors { ..made_up.errors, truth: none } }
+}
+
 test "the last training trip is learned from" {
   trips = city.make_trips(20)
   var other = copy trips
