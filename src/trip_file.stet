@@ -1,0 +1,152 @@
+// Reads a file of trips, which has comma-separated values under a header that names the columns.
+import csv
+import ./trips { Conditions, District, Hour, Road, Trip, Weather, max_district }
+
+table Column | rule: Str {
+  district   | "a number from 1 to {max_district}"
+  hour       | "a number from 0 to 23"
+  weather    | "clear, drizzle, storm or fog"
+  road       | "street, avenue, highway, cobbles or dirt"
+  claim      | "0 or 1"
+}
+
+pub type Problem =
+  | not_utf8
+  | quoting(csv.ErrorKind)
+  | no_header
+  | missing(Column)
+  | repeated(Column)
+  | wrong_width(row: Size, header: Size)
+  | bad_value(Column)
+
+// A quoted value may have line breaks, so the fault's row may start on an earlier line.
+pub data Fault { line: Int, row_line: Int, problem: Problem }
+
+pub fn Fault.message(self) -> Text {
+  what = match @problem {
+    :not_utf8 => "it isn't UTF-8"
+    :quoting(kind) => "{kind.message()}"
+    :no_header => "there's no header"
+    :missing(column) => "the header has no {column.name} column"
+    :repeated(column) => "the header has more than one {column.name} column"
+    :wrong_width(row, header) =>
+      "the row has {row.with_noun("value", "values")}, but the header has {header}"
+    :bad_value(column) => "{column.name} has to be {column.rule}"
+  }
+
+  start = if @row_line < @line { ", in the row that starts on line {@row_line}" } else { "" }
+  "line {@line}: {what}{start}"
+}
+
+// Returns every trip of the file, in order, or fails with its first fault.
+pub fn read_trips(contents: [u8]) -> List<Trip> { as_text(contents, text => trips_in(text)) }
+
+fn trips_in(text: Str) -> List<Trip> {
+  var rows = csv.reader(text, ','), trips = List<Trip>()
+  header = read_header(edit rows)
+  places = find_places(header, rows.line)
+  claim_place = find_place(header, rows.line, :claim)
+  while next_row(edit rows, header.size) {
+    (some(conditions), some(had_claim)) = (
+      conditions_in(rows.row, places),
+      claim_in(rows.row[claim_place]),
+    ) else fail first_bad_value(rows, header, Column.all)
+    trips.push(Trip { conditions, had_claim })
+  }
+
+  trips
+}
+
+// Bytes that aren't UTF-8 are a fault, but one on an earlier line still comes first.
+fn as_text<T>(contents: [u8], read: fn(Str) -> T fails Fault) -> T {
+  if contents.utf8() is some(text) { return read(text) }
+  at = contents.find_invalid_utf8() else panic("it isn't UTF-8")
+  line = 1 + line_breaks(contents[..at])
+  _ = read(contents.utf8_lossy()) catch fault {
+    if fault.line < line { fail fault }
+  }
+
+  fail fault_at(line, :not_utf8)
+}
+
+fn read_header(edit rows: csv.Reader) -> List<Text> {
+  if not next_values(edit rows) { fail fault_at(1, :no_header) }
+  copy rows.row
+}
+
+// Returns false at the end of the file.
+fn next_row(edit rows: csv.Reader, width: Size) -> Bool {
+  if not next_values(edit rows) { return false }
+  if rows.row.size != width { fail fault_at(rows.line, :wrong_width(rows.row.size, width)) }
+  true
+}
+
+fn next_values(edit rows: csv.Reader) -> Bool {
+  rows.next() catch e {
+    fail Fault { line: e.line, row_line: rows.line, problem: :quoting(e.kind) }
+  }
+}
+
+// Says where in a row each of a trip's conditions is.
+data Places { district: Size, hour: Size, weather: Size, road: Size }
+
+fn find_places(header: [Text], line: Size) -> Places {
+  Places {
+    district: find_place(header, line, :district),
+    hour: find_place(header, line, :hour),
+    weather: find_place(header, line, :weather),
+    road: find_place(header, line, :road),
+  }
+}
+
+fn find_place(header: [Text], line: Size, column: Column) -> Size {
+  place = header.find_where(name => name == column.name) else fail fault_at(line, :missing(column))
+  if header[place + 1..].any(name => name == column.name) { fail fault_at(line, :repeated(column)) }
+  place
+}
+
+fn conditions_in(row: [Text], places: Places) -> Conditions? {
+  Conditions {
+    district: try district_in(row[places.district]),
+    hour: try hour_in(row[places.hour]),
+    weather: try Weather.from_name(row[places.weather]),
+    road: try Road.from_name(row[places.road]),
+  }
+}
+
+fn district_in(value: Str) -> District? { District.of(try value.parse_digits(10)) }
+fn hour_in(value: Str) -> Hour? { Hour.of(try value.parse_digits(10)) }
+
+fn claim_in(value: Str) -> Bool? {
+  number = try value.parse_digits(10)
+  if number <= 1 { number == 1 } else { none }
+}
+
+// Finds the leftmost bad value among the needed columns of a row that has one.
+fn first_bad_value(rows: csv.Reader, header: [Text], needed: [Column]) -> Fault {
+  var line: Int = rows.line
+  for place, value in rows.row {
+    if Column.from_name(header[place]) is some(column)
+        and needed.has(column)
+        and not column.accepts(value) {
+      return Fault { line, row_line: rows.line, problem: :bad_value(column) }
+    }
+
+    line += line_breaks(value)
+  }
+
+  panic("the row has a bad value")
+}
+
+fn Column.accepts(self, value: Str) -> Bool {
+  match self {
+    :district => district_in(value) is not none
+    :hour => hour_in(value) is not none
+    :weather => Weather.from_name(value) is not none
+    :road => Road.from_name(value) is not none
+    :claim => claim_in(value) is not none
+  }
+}
+
+fn line_breaks(bytes: [u8]) -> Size { bytes.count(byte => byte == '\n') }
+fn fault_at(line: Int, problem: Problem) -> Fault { Fault { line, row_line: line, problem } }
