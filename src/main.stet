@@ -1,14 +1,16 @@
 // risktable [OPTIONS]
 //
-// Makes up trips, fits a claims model to some of them, and reports its error on the rest and
-// the collisions that remain.
+// Reads or makes up trips, fits a claims model to some of them, and reports its error on the rest
+// and the collisions that remain.
 import cli
 import io
+import system { unquoted_line }
 import ./census { max_trips }
 import ./features { SlotCount, max_slots }
 import ./report
 import ./study { Settings, Study }
-import ./trips { max_district }
+import ./trip_file
+import ./trips { Trip, max_district }
 import ./world { World }
 
 type TripCount = Int where 1 <= it <= max_trips
@@ -17,50 +19,125 @@ type PrivateCount = Int where 0 <= it <= max_slots
 type RowCount = Int where 0 <= it <= max_slots
 type DistrictCount = Int where 1 <= it <= max_district
 
-// Fits a claims model over hashed combinations of the features of made-up trips.
+// The options are all optional, since one that's given can be refused even at its default.
+const default_trips = 1_000_000
+const default_test_trips = 250_000
+const default_districts = 1000
+const default_slots = 2048
+const default_private_slots = 512
+const default_epochs = 2
+const default_top = 5
+const default_seed = 1
+
+// Fits a claims model over hashed combinations of the features of trips, made up or from a file.
 data Options {
-  trips: TripCount = 1_000_000,       // how many trips to train on
-  test_trips: TripCount = 250_000,    // how many more to hold back for testing
-  districts: DistrictCount = 1000,    // how many districts there are
-  slots: SlotCount = 2048,            // how many weights the shared array has
-  private_slots: PrivateCount = 512,  // how many features the exact table has room for
-  epochs: EpochCount = 2,             // how many times to go over the training trips
-  top: RowCount = 5,                  // how many features to show in each list
-  seed: u64 = 1,                      // chooses the made-up trips
+  from: cli.File?,    // read the trips from this CSV file
+  trips: TripCount?,  // how many trips to make up and train on, 1000000 by default
+  // how many trips to hold back for testing, by default 250000 more, or a file's last fifth
+  test_trips: TripCount?,
+  districts: DistrictCount?,     // how many districts to make up, 1000 by default
+  slots: SlotCount?,             // how many weights the shared array has, 2048 by default
+  private_slots: PrivateCount?,  // how many features the exact table has room for, 512 by default
+  epochs: EpochCount?,           // how many times to go over the training trips, 2 by default
+  top: RowCount?,                // how many features to show in each list, 5 by default
+  seed: u64?,                    // chooses the made-up trips, 1 by default
 }
+  where from is none or trips is none, "--from can't be used with --trips",
+    from is none or districts is none, "--from can't be used with --districts",
+    from is none or seed is none, "--from can't be used with --seed"
 
 Options is cli.Cli
 
+// A file whose contents can't be used.
+data Refused { message: Text }
+
 fn main() -> u8 {
+  claim before fit(used) { last cli.read<Options>(_, _, _, _, _) returned used }
+
+  options = cli.read<Options>("risktable") catch e { return cli.report(e) }
+  text = fit(options) catch e {
+    message = match e {
+      Refused(it) => it.message
+      io.Error(it) => it.unquoted()
+    }
+
+    return io.report(1, "risktable: {unquoted_line(message)}")
+  }
+
+  io.write_stdout(text) catch e { return io.report(1, "risktable: the report was lost: {e}") }
+  0
+}
+
+// Returns the report.
+fn fit(options: Options) -> Text {
   // The trips, the study and the report each get the options that were given.
   claim before Study.run(studied, all_trips, training_count, used) {
-    any cli.read<Options>(_, _, _, _, _) returned given {
-      studied is some(city)
-        and city.seed == given.seed
-        and city.districts == given.districts
-        and last World.make_trips(city, given.trips + given.test_trips) returned all_trips
-        and training_count == given.trips
-        and used.slots == given.slots
-        and used.private_slots == given.private_slots
-        and used.epochs == given.epochs
-    }
+    used.slots == (options.slots else default_slots)
+      and used.private_slots == (options.private_slots else default_private_slots)
+      and used.epochs == (options.epochs else default_epochs)
+      and if options.from is some(file) {
+        studied is none
+          and last load_trips(file.path()) returned all_trips
+          and training_count == all_trips.size - (options.test_trips else (all_trips.size + 4) / 5)
+      } else {
+        studied is some(city)
+          and city.seed == (options.seed else default_seed)
+          and city.districts == (options.districts else default_districts)
+          and training_count == (options.trips else default_trips)
+          and last World.make_trips(
+            city,
+            training_count + (options.test_trips else default_test_trips),
+          ) returned all_trips
+      }
   }
 
   claim before report.render(shown, top) {
     (last Study.run returned found and identical(found, shown))
-      and any cli.read<Options>(_, _, _, _, _) returned given { top == given.top }
+      and top == (options.top else default_top)
   }
 
-  options = cli.read<Options>("risktable") catch e { return cli.report(e) }
-  world = World { seed: options.seed, districts: u32(options.districts) }
-  trips = world.make_trips(options.trips + options.test_trips)
   settings = Settings {
-    slots: options.slots,
-    private_slots: options.private_slots,
-    epochs: options.epochs,
+    slots: options.slots else default_slots,
+    private_slots: options.private_slots else default_private_slots,
+    epochs: options.epochs else default_epochs,
   }
 
-  text = report.render(Study.run(world, trips, options.trips, settings), options.top)
-  io.write_stdout(text) catch e { return io.report(1, "risktable: the report was lost: {e}") }
-  0
+  found = if options.from is some(file) {
+    study_file(file.path(), options.test_trips, settings)
+  } else {
+    study_made_up(options, settings)
+  }
+
+  report.render(found, options.top else default_top)
 }
+
+fn study_made_up(options: Options, settings: Settings) -> Study {
+  world = World {
+    seed: options.seed else default_seed,
+    districts: u32(options.districts else default_districts),
+  }
+
+  training_count = options.trips else default_trips
+  trips = world.make_trips(training_count + (options.test_trips else default_test_trips))
+  Study.run(world, trips, training_count, settings)
+}
+
+fn study_file(path: Path, test_trips: TripCount?, settings: Settings) -> Study {
+  trips = load_trips(path)
+  held_back: Int = test_trips else trips.size.ceil_div(5)
+  training_count = trips.size - held_back
+  if training_count < 1 {
+    has = trips.size.with_noun("trip", "trips")
+    fail refusal(path, "it has {has}, so holding back {held_back} leaves none for training")
+  }
+
+  if training_count > max_trips { fail refusal(path, "it has over {max_trips} training trips") }
+  Study.run(none, trips, training_count, settings)
+}
+
+fn load_trips(path: Path) -> List<Trip> {
+  contents = io.read(path)
+  trip_file.read_trips(contents) catch fault { fail refusal(path, fault.message()) }
+}
+
+fn refusal(path: Path, reason: Str) -> Refused { Refused { message: "{path.display()}: {reason}" } }

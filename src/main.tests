@@ -1,5 +1,5 @@
 // These tests run the real main on a simulated machine.
-import server/scenarios { run_command }
+import server/scenarios { CommandResult, run_command, write_file }
 import ./plain_report { Request, expected_lines }
 
 fn with_tool(scene: fn()) { scenarios.run(main, autostart: false, scene) }
@@ -152,4 +152,133 @@ test "any small report agrees with the plain version" (
     top,
     seed,
   }))
+}
+
+const eleven_trips = """
+  trip,claim,road,weather,hour,district
+  A1,0,street,clear,12,7
+  A2,1,cobbles,storm,19,7
+  A3,0,street,clear,07,31
+  A4,0,avenue,clear,12,7
+  A5,0,street,drizzle,19,31
+  A6,1,highway,fog,0,1048575
+  A7,0,street,clear,12,7
+  A8,0,dirt,clear,23,7
+  A9,1,cobbles,storm,19,31
+  A10,0,street,clear,12,7
+  A11,0,avenue,fog,3,500
+
+  """
+
+const eleven_trips_report = """
+  Trips           trips  claims
+    for training      8       2
+    held back         3       1
+
+  Error on held-back trips  log loss  Brier score
+    average claim rate      0.639108     0.223333
+    shared slots only       0.763192     0.269993
+    with private slots      0.712245     0.260981
+
+  Collisions among 87 features   before   after
+    shared slots                      8       8
+    private slots                     0       3
+    collisions                       79      76
+    slots with a collision            8       8
+    features that collide            87      84
+    their share of all uses     100.00%  88.33%
+
+  Most frequent with a private slot  trips   weight
+    clear                                5  -0.1283
+    district 7                           5  -0.0387
+    street                               4  -0.0939
+
+  Most frequent that still collide  trips  slot  shared with
+    district 7, clear                   4     7            7
+    clear, street                       3     2           10
+    12h                                 3     2           10
+
+  """
+
+const fit_eleven = "--from trips.csv --slots 8 --private-slots 3 --epochs 26 --top 3"
+
+fn refused(message: Str) -> CommandResult {
+  CommandResult { exit_code: 1, stderr: "risktable: {message}\n" }
+}
+
+test "it fits a file's trips, and holds back the last fifth" with scenarios {
+  with_tool(() => {
+    write_file("trips.csv", eleven_trips)
+    expect run_command(fit_eleven) == CommandResult { stdout: eleven_trips_report }
+  })
+}
+
+fn file_of(trips: [Trip]) -> Text {
+  var text = "district,hour,weather,road,claim\n"
+  for trip in trips {
+    it = trip.conditions
+    text.add("{it.district},{it.hour},{it.weather.name},{it.road.name},{Int(trip.had_claim)}\n")
+  }
+
+  text
+}
+
+test "a file gets the report that the same trips would if they were made up" (
+  seed: u64,
+  extra_trips: Few,
+  extra_test_trips: Few,
+) with scenarios {
+  (trips, test_trips) = (1 + extra_trips, 1 + extra_test_trips)
+  options = "--test-trips {test_trips} --slots 40 --private-slots 9 --epochs 3 --top 7"
+  with_tool(() => {
+    write_file("trips.csv", file_of(World { seed, districts: 6 }.make_trips(trips + test_trips)))
+    made_up = run_command("--trips {trips} --districts 6 --seed {seed} {options}").stdout
+    expected = made_up.lines().filter(line => not line.contains("true odds")).join("\n")
+    expect run_command("--from trips.csv {options}") == CommandResult { stdout: "{expected}\n" }
+  })
+}
+
+test "the last fifth is rounded up" with scenarios {
+  (count, held_back) = each((2, 1), (5, 1), (6, 2), (10, 2), (14, 3))
+  with_tool(() => {
+    write_file("trips.csv", file_of(World { seed: 1, districts: 6 }.make_trips(count)))
+    report = run_command("--from trips.csv").stdout
+    expect row(report, "for training")[0] == "{count - held_back}"
+    expect row(report, "held back")[0] == "{held_back}"
+  })
+}
+
+test "a file is refused if no trip is left for training" with scenarios {
+  (count, option, reason) = each(
+    (0, "", "it has 0 trips, so holding back 0"),
+    (1, "", "it has 1 trip, so holding back 1"),
+    (11, "--test-trips 11", "it has 11 trips, so holding back 11"),
+    (11, "--test-trips 12", "it has 11 trips, so holding back 12"),
+  )
+  with_tool(() => {
+    write_file("trips.csv", file_of(World { seed: 1, districts: 6 }.make_trips(count)))
+    expect run_command("--from trips.csv {option}")
+      == refused("trips.csv: {reason} leaves none for training")
+  })
+}
+
+const bad_trips = "district,hour,weather,road,claim\n7,12,clear,street,0\n\n7,19,storm,dirt,1\n7,24,clear,street,0\n"
+
+test "a file that's bad or missing is named" with scenarios {
+  with_tool(() => {
+    write_file("bad.csv", bad_trips)
+    expect run_command("--from bad.csv")
+      == refused("bad.csv: line 5: hour has to be a number from 0 to 23")
+    expect run_command("--from lost.csv") == refused("lost.csv: no such file or folder")
+  })
+}
+
+test "--from refuses the options for making up trips, even at their defaults" with scenarios {
+  option = each("--trips 1000000", "--districts 1000", "--seed 1")
+  with_tool(() => {
+    write_file("trips.csv", eleven_trips)
+    result = run_command("--from trips.csv {option}")
+    expect result.exit_code == 2 and result.stdout == ""
+    expect result.stderr.contains("--from can't be used with {option.cut(' ').0}")
+  })
 }
