@@ -17,6 +17,13 @@ pub type Model {
 }
   claim @weights.size == @layout.weight_count()
 
+// Puts together a model that was fitted earlier.
+pub fn Model.of(take layout: Layout, bias: F32, take weights: List<F32>) -> Model {
+  require weights.size == layout.weight_count()
+
+  Model { layout, bias, weights }
+}
+
 // Fits by stochastic gradient descent on the log loss. Each epoch takes the trips in order.
 pub simd fn Model.fit(take layout: Layout, trips: [Trip], epochs: Size) -> Model {
   claim result.layout == old layout
