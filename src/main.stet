@@ -7,6 +7,7 @@ import io
 import system { unquoted_line }
 import ./census { max_trips }
 import ./features { SlotCount, max_slots }
+import ./model_file
 import ./report
 import ./study { Settings, Study }
 import ./trip_file
@@ -41,6 +42,7 @@ data Options {
   epochs: EpochCount?,           // how many times to go over the training trips, 2 by default
   top: RowCount?,                // how many features to show in each list, 5 by default
   seed: u64?,                    // chooses the made-up trips, 1 by default
+  save: cli.File?,               // also write the model with private slots to this file
 }
   where from is none or trips is none, "--from can't be used with --trips",
     from is none or districts is none, "--from can't be used with --districts",
@@ -68,7 +70,7 @@ fn main() -> u8 {
   0
 }
 
-// Returns the report.
+// Saves the model if that was asked for, and returns the report.
 fn fit(options: Options) -> Text {
   // The trips, the study and the report each get the options that were given.
   claim before Study.run(studied, all_trips, training_count, used) {
@@ -106,6 +108,10 @@ fn fit(options: Options) -> Text {
     study_file(file.path(), options.test_trips, settings)
   } else {
     study_made_up(options, settings)
+  }
+
+  if options.save is some(file) {
+    io.save(file.path(), model_file.encode(found.learned.refined))
   }
 
   report.render(found, options.top else default_top)

@@ -1,5 +1,8 @@
 // These tests run the real main on a simulated machine.
-import server/scenarios { CommandResult, run_command, write_file }
+import server/scenarios {
+  CommandResult, check_all_or_nothing, check_concurrent, read_file, read_file_bytes, run_command,
+  write_file,
+}
 import ./plain_report { Request, expected_lines }
 
 fn with_tool(scene: fn()) { scenarios.run(main, autostart: false, scene) }
@@ -281,4 +284,100 @@ test "--from refuses the options for making up trips, even at their defaults" wi
     expect result.exit_code == 2 and result.stdout == ""
     expect result.stderr.contains("--from can't be used with {option.cut(' ').0}")
   })
+}
+
+const fit_forty = "--trips 40 --test-trips 10 --districts 7 --slots 16 --private-slots 4 --top 1"
+
+const forty_trips_report = """
+  Trips           trips  claims
+    for training     40       2
+    held back        10       0
+
+  Error on held-back trips  log loss  Brier score
+    average claim rate      0.074108     0.005102
+    shared slots only       0.062368     0.003656
+    with private slots      0.063167     0.003748
+    true odds               0.036232     0.001480
+
+  Collisions among 367 features   before   after
+    shared slots                      16      16
+    private slots                      0       4
+    collisions                       351     347
+    slots with a collision            16      16
+    features that collide            367     363
+    their share of all uses      100.00%  89.83%
+
+  Most frequent with a private slot  trips   weight
+    clear                               19  -0.0035
+
+  Most frequent that still collide  trips  slot  shared with
+    district 1, clear                  10     5           22
+
+  """
+
+fn saved_by(arguments: Str) -> List<u8> {
+  expect run_command("{arguments} --save m").exit_code == 0
+  read_file_bytes("m") else panic("nothing was saved")
+}
+
+test "it saves the model with private slots, and still prints the report" with scenarios {
+  with_tool(() => {
+    write_file("trips.csv", eleven_trips)
+    expect run_command("{fit_eleven} --save m") == CommandResult { stdout: eleven_trips_report }
+    expect run_command("{fit_forty} --save m") == CommandResult { stdout: forty_trips_report }
+
+    trips = World { seed: 1, districts: 7 }.make_trips(50)
+    found = Study.run(none, trips, 40, Settings { slots: 16, private_slots: 4, epochs: 2 })
+    expect model_file.decode(read_file_bytes("m") else []) == found.learned.refined
+  })
+}
+
+test "the same training trips give the same file, whatever is held back" (
+  seed: u64,
+  others: List<Trip>,
+  last: Trip,
+) with scenarios {
+  options = "--slots 32 --private-slots 10"
+  with_tool(() => {
+    write_file(
+      "trips.csv",
+      file_of(World { seed, districts: 1000 }.make_trips(20) + others + [last]),
+    )
+    expect saved_by("--from trips.csv --test-trips {others.size + 1} {options}")
+      == saved_by("--trips 20 --test-trips 3 --seed {seed} {options}")
+  })
+}
+
+test "a model's size depends on the slots in use, and not on the room or the trips" with scenarios {
+  with_tool(() => {
+    expect saved_by("--trips 1 --test-trips 1 --slots 1 --private-slots 9999").size
+      == saved_by("--trips 900 --test-trips 1 --slots 1 --private-slots 14").size
+  })
+}
+
+test "a run that's refused leaves the earlier file" with scenarios {
+  with_tool(() => {
+    write_file("bad.csv", bad_trips)
+    write_file("m", "earlier")
+    expect run_command("--from bad.csv --save m")
+      == refused("bad.csv: line 5: hour has to be a number from 0 to 23")
+    expect read_file("m") == "earlier"
+  })
+}
+
+test "no report is printed if the model can't be saved" with scenarios {
+  with_tool(() => {
+    expect run_command("{fit_forty} --save lost/m") == refused("lost/m: no such file or folder")
+  })
+}
+
+test "a kill, a power cut or a failing disk leaves the earlier model or the new" with scenarios {
+  with_tool(() => {
+    _ = saved_by("{fit_forty} --seed 2")
+    check_all_or_nothing("{fit_forty} --save m")
+  })
+}
+
+test "two runs that save at once leave one whole model" with scenarios {
+  with_tool(() => check_concurrent("{fit_forty} --save m", "{fit_forty} --slots 99 --save m"))
 }
