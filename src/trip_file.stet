@@ -1,4 +1,5 @@
-// Reads a file of trips, which has comma-separated values under a header that names the columns.
+// Reads a file of trips, which has comma-separated values under a header that names the columns,
+// and writes it back with each trip's chance of a claim.
 import csv
 import ./trips { Conditions, District, Hour, Road, Trip, Weather, max_district }
 
@@ -55,6 +56,43 @@ fn trips_in(text: Str) -> List<Trip> {
   }
 
   trips
+}
+
+// Returns the file's header and rows with a last column, `chance`, or fails with its first fault.
+pub fn with_chances(contents: [u8], chance: fn(Conditions) -> F64) -> Text {
+  as_text(contents, text => chances_in(text, chance))
+}
+
+fn chances_in(text: Str, chance: fn(Conditions) -> F64) -> Text {
+  var rows = csv.reader(text, ','), priced = ""
+  header = read_header(edit rows)
+  places = find_places(header, rows.line)
+  add_row(edit priced, header, "chance")
+  while next_row(edit rows, header.size) {
+    conditions = conditions_in(rows.row, places)
+      else fail first_bad_value(rows, header, [:district, :hour, :weather, :road])
+    add_row(edit priced, rows.row, chance(conditions).to_fixed(6))
+  }
+
+  priced
+}
+
+const needs_quotes = ascii_set(",\"\r\n")
+
+// csv's own writer would also quote a value that starts with a byte-order mark.
+fn add_row(edit out: Text, values: [Text], last: Str) {
+  for value in values {
+    if value.find_in(needs_quotes) is none {
+      out.add(value)
+    } else {
+      out.add("\"{value.replace("\"", "\"\"")}\"")
+    }
+
+    out.push(',')
+  }
+
+  out.add(last)
+  out.push('\n')
 }
 
 // Bytes that aren't UTF-8 are a fault, but one on an earlier line still comes first.

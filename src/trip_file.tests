@@ -132,3 +132,84 @@ test "bytes that aren't UTF-8 are refused, unless an earlier line is" {
   expect refusal(concat(["note,{header}", bad, latin])) == "line 2: claim has to be 0 or 1"
   expect refusal(concat([[0xff, 0xfe], header])) == "line 1: it isn't UTF-8"
 }
+
+const needed = "district,hour,weather,road"
+
+// A chance that shows which trip it was worked out for.
+fn telltale(it: Conditions) -> F64 {
+  F64(it.district) + F64(it.hour) / 100.0 + F64(10 * Int(it.weather) + Int(it.road)) / 10_000.0
+}
+
+fn priced(contents: [u8]) -> Text {
+  with_chances(contents, it => telltale(it)) catch fault { fault.message() }
+}
+
+test "each row keeps its values and its place, and gets its own chance" (
+  trips: List<(Conditions, Style)>,
+  turn: u8,
+) {
+  plain = Style {
+    zeros: 0,
+    is_quoted: false,
+    ends_in_crlf: true,
+    follows_empty_line: true,
+    note: "",
+  }
+
+  var text = written(["district", "hour", "weather", "road", "claim"], turn, plain)
+  for (it, style) in trips {
+    zeros = "0".repeat(style.zeros % 3)
+    text.add(
+      written(
+        ["{zeros}{it.district}", "{it.hour}", it.weather.name, it.road.name, "?"],
+        turn,
+        style,
+      )
+    )
+  }
+
+  last: List<Text> = ["chance"] + trips.map(trip => telltale(trip.0).to_fixed(6))
+  rows = csv.rows(text, ',')
+  expect csv.rows(priced(text), ',') == List.filled_by(last.size, k => rows[k] + [last[k]])
+}
+
+test "a value is quoted only if it has a comma, a quote or a line break" {
+  (value, is_quoted) = each(
+    ("a,b", true),
+    ("\"\"", true),
+    ("a\nb", true),
+    ("a\r\n\r\nb", true),
+    ("a\rb", true),
+    ("", false),
+    (" a\t", false),
+    ("=1+1", false),
+    ("\u{feff}é\u{2028}\u{0}", false),
+  )
+  shown: Text = if is_quoted { "\"{value}\"" } else { value }
+  expect priced("{needed},\"{value}\"\r\n\"07\",3,fog,avenue,\"{value}\"")
+    == "{needed},{shown},chance\n07,3,fog,avenue,{shown},7.033100\n"
+}
+
+test "a header with no trips is priced" {
+  expect priced("\u{feff}\n{needed}{each("", "\n", "\r\n\r\n")}") == "{needed},chance\n"
+}
+
+test "in pricing, claim and chance are columns like any other" {
+  expect priced("claim,claim,chance,{needed}\n,x,y,7,0,clear,street")
+    == "claim,claim,chance,{needed},chance\n,x,y,7,0,clear,street,7.000000\n"
+  expect priced("claim,{needed}\nx,7,24,clear,street")
+    == "line 2: hour has to be a number from 0 to 23"
+}
+
+test "pricing refuses what fitting does" {
+  contents = each(
+    concat([""]),
+    concat(["district,weather,road,claim"]),
+    concat(["road,{header}"]),
+    concat(["{header}{good}7,12,clear,street"]),
+    concat(["{header}{good}7,12,clear,\"street,0"]),
+    concat(["{header}{good}7,12,clear,lane,0"]),
+    concat(["{header}{good}7,12,clear,street,", [0xc3]]),
+  )
+  expect priced(contents).starts_with("line ") and priced(contents) == refusal(contents)
+}
