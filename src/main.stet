@@ -1,12 +1,13 @@
 // risktable [OPTIONS]
 //
 // Reads or makes up trips, fits a claims model to some of them, and reports its error on the rest
-// and the collisions that remain.
+// and the collisions that remain. It can save that model, and later use it to price new trips.
 import cli
 import io
 import system { unquoted_line }
 import ./census { max_trips }
 import ./features { SlotCount, max_slots }
+import ./model { Model }
 import ./model_file
 import ./report
 import ./study { Settings, Study }
@@ -43,10 +44,24 @@ data Options {
   top: RowCount?,                // how many features to show in each list, 5 by default
   seed: u64?,                    // chooses the made-up trips, 1 by default
   save: cli.File?,               // also write the model with private slots to this file
+  predict: cli.File?,            // fit nothing, and print this CSV file's trips with their chances
+  model: cli.File?,              // the saved model for --predict to use
 }
   where from is none or trips is none, "--from can't be used with --trips",
     from is none or districts is none, "--from can't be used with --districts",
-    from is none or seed is none, "--from can't be used with --seed"
+    from is none or seed is none, "--from can't be used with --seed",
+    predict is none or model is not none, "--predict needs --model",
+    model is none or predict is not none, "--model needs --predict",
+    predict is none or from is none, "--predict can't be used with --from",
+    predict is none or trips is none, "--predict can't be used with --trips",
+    predict is none or test_trips is none, "--predict can't be used with --test-trips",
+    predict is none or districts is none, "--predict can't be used with --districts",
+    predict is none or slots is none, "--predict can't be used with --slots",
+    predict is none or private_slots is none, "--predict can't be used with --private-slots",
+    predict is none or epochs is none, "--predict can't be used with --epochs",
+    predict is none or top is none, "--predict can't be used with --top",
+    predict is none or seed is none, "--predict can't be used with --seed",
+    predict is none or save is none, "--predict can't be used with --save"
 
 Options is cli.Cli
 
@@ -57,7 +72,13 @@ fn main() -> u8 {
   claim before fit(used) { last cli.read<Options>(_, _, _, _, _) returned used }
 
   options = cli.read<Options>("risktable") catch e { return cli.report(e) }
-  text = fit(options) catch e {
+  text = {
+    if (options.predict, options.model) is (some(trips), some(model)) {
+      predict(trips.path(), model.path())
+    } else {
+      fit(options)
+    }
+  } catch e {
     message = match e {
       Refused(it) => it.message
       io.Error(it) => it.unquoted()
@@ -66,7 +87,11 @@ fn main() -> u8 {
     return io.report(1, "risktable: {unquoted_line(message)}")
   }
 
-  io.write_stdout(text) catch e { return io.report(1, "risktable: the report was lost: {e}") }
+  io.write_stdout(text) catch e {
+    lost: Literal = if options.predict is none { "report" } else { "output" }
+    return io.report(1, "risktable: the {lost} was lost: {e}")
+  }
+
   0
 }
 
@@ -144,6 +169,20 @@ fn study_file(path: Path, test_trips: TripCount?, settings: Settings) -> Study {
 fn load_trips(path: Path) -> List<Trip> {
   contents = io.read(path)
   trip_file.read_trips(contents) catch fault { fail refusal(path, fault.message()) }
+}
+
+// Returns all the output, since none may be printed if a later row is refused.
+fn predict(trips_path: Path, model_path: Path) -> Text {
+  model = load_model(model_path)
+  contents = io.read(trips_path)
+  trip_file.with_chances(contents, conditions => model.chance(conditions)) catch fault {
+    fail refusal(trips_path, fault.message())
+  }
+}
+
+fn load_model(path: Path) -> Model {
+  saved = io.read(path)
+  model_file.decode(saved) catch damage { fail refusal(path, damage.message) }
 }
 
 fn refusal(path: Path, reason: Str) -> Refused { Refused { message: "{path.display()}: {reason}" } }

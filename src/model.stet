@@ -78,6 +78,11 @@ pub fn Model.log_odds(self, conditions: Conditions) -> F64 {
   total(@weights, positions) + @bias
 }
 
+// Returns the chance of a claim, from 0 to 1.
+pub fn Model.chance(self, conditions: Conditions) -> F64 {
+  1.0 / (1.0 + (-@log_odds(conditions)).exp())
+}
+
 // Counting one more trip of each kind keeps this finite when no trip had a claim, or all did.
 pub fn average_log_odds(trips: [Trip]) -> F64 {
   claims = trips.count(trip => trip.had_claim)
