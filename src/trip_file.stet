@@ -40,18 +40,65 @@ pub fn Fault.message(self) -> Text {
 }
 
 // Returns every trip of the file, in order, or fails with its first fault.
-pub fn read_trips(contents: [u8]) -> List<Trip> { as_text(contents, text => trips_in(text)) }
+pub fn read_trips(contents: [u8]) -> List<Trip> {
+  claim if succeeds {
+    are_trips_of(result, csv.table_of(csv.without_bom(contents, true), ','))
+  }
+
+  as_text(contents, text => trips_in(text))
+}
+
+type Row = List<List<u8>>
+
+// Below the header, each row is one trip, and each trip is one row.
+pub spec fn are_trips_of(trips: [Trip], table: [Row]) -> Bool {
+  table.size == 1 + trips.size
+    and (every name in ["district", "hour", "weather", "road", "claim"] {
+      any place: Int { is_only_at(table[0], name, place) }
+    })
+    and every at, trip in trips { is_written(trip, table[0], table[1 + at]) }
+}
+
+spec fn is_only_at(header: Row, name: [u8], place: Int) -> Bool {
+  0 <= place < header.size and every other, found in header { (found == name) == (other == place) }
+}
+
+// This goes by the header's names, and not by the places that the code found for them.
+spec fn is_written(trip: Trip, header: Row, row: Row) -> Bool {
+  row.size == header.size and every place, name in header {
+    (if name == "district" { row[place].parse_digits(10) == trip.conditions.district })
+      and (if name == "hour" { row[place].parse_digits(10) == trip.conditions.hour })
+      and (if name == "weather" { row[place] == trip.conditions.weather.name })
+      and (if name == "road" { row[place] == trip.conditions.road.name })
+      and (if name == "claim" { row[place].parse_digits(10) == Int(trip.had_claim) })
+  }
+}
 
 fn trips_in(text: Str) -> List<Trip> {
+  claim if succeeds {
+    are_trips_of(result, csv.table_of(csv.without_bom(text, true), ','))
+  }
+
+  spec table = csv.table_of(csv.without_bom(text, true), ',')
   var rows = csv.reader(text, ','), trips = List<Trip>()
   header = read_header(edit rows)
   places = find_places(header, rows.line)
   claim_place = find_place(header, rows.line, :claim)
+  prove is_only_at(table[0], "district", places.district)
+  prove is_only_at(table[0], "hour", places.hour)
+  prove is_only_at(table[0], "weather", places.weather)
+  prove is_only_at(table[0], "road", places.road)
+  prove is_only_at(table[0], "claim", claim_place)
   while next_row(edit rows, header.size) {
+    invariant is_plain(rows) and trips.size < table.size and unread(rows) == table[1 + trips.size..]
+    invariant every at, trip in trips { is_written(trip, table[0], table[1 + at]) }
+
     (some(conditions), some(had_claim)) = (
       conditions_in(rows.row, places),
       claim_in(rows.row[claim_place]),
     ) else fail first_bad_value(rows, header, Column.all)
+    prove is_same(rows.row, table[1 + trips.size])
+    prove is_written(Trip { conditions, had_claim }, table[0], table[1 + trips.size])
     trips.push(Trip { conditions, had_claim })
   }
 
@@ -107,13 +154,36 @@ fn as_text<T>(contents: [u8], read: fn(Str) -> T fails Fault) -> T {
   fail fault_at(line, :not_utf8)
 }
 
+spec fn is_plain(rows: csv.Reader) -> Bool { rows.separator_byte() == ',' and not rows.is_exact() }
+spec fn unread(rows: csv.Reader) -> [Row] { csv.table_of(rows.remaining(), ',') }
+
+spec fn is_same(values: [Text], row: Row) -> Bool {
+  values.size == row.size and every place, value in values { value.bytes == row[place] }
+}
+
+// The reader has moved on by exactly one row, which has these values.
+spec fn has_read(values: [Text], before: [Row], after: [Row]) -> Bool {
+  before.size > 0 and after == before[1..] and is_same(values, before[0])
+}
+
 fn read_header(edit rows: csv.Reader) -> List<Text> {
+  proved require is_plain(rows)
+  claim is_plain(rows) and if succeeds { has_read(result, unread(old rows), unread(rows)) }
+
   if not next_values(edit rows) { fail fault_at(1, :no_header) }
   copy rows.row
 }
 
 // Returns false at the end of the file.
 fn next_row(edit rows: csv.Reader, width: Size) -> Bool {
+  proved require is_plain(rows)
+  claim is_plain(rows)
+  claim if succeeds and result {
+    rows.row.size == width and has_read(rows.row, unread(old rows), unread(rows))
+  }
+
+  claim if succeeds and not result { unread(old rows).size == 0 }
+
   if not next_values(edit rows) { return false }
   if rows.row.size != width { fail fault_at(rows.line, :wrong_width(rows.row.size, width)) }
   true
@@ -138,6 +208,11 @@ fn find_places(header: [Text], line: Size) -> Places {
 }
 
 fn find_place(header: [Text], line: Size, column: Column) -> Size {
+  claim if succeeds {
+    result < header.size
+      and every other, name in header { (name == column.name) == (other == result) }
+  }
+
   place = header.find_where(name => name == column.name) else fail fault_at(line, :missing(column))
   if header[place + 1..].any(name => name == column.name) { fail fault_at(line, :repeated(column)) }
   place
