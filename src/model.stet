@@ -83,6 +83,17 @@ pub fn Model.chance(self, conditions: Conditions) -> F64 {
   1.0 / (1.0 + (-@log_odds(conditions)).exp())
 }
 
+// How the exact table's cells are arranged makes no difference to a prediction.
+pub proof fn same_parts_same_chance(a: Model, b: Model, conditions: Conditions) {
+  require a.layout.slots == b.layout.slots, a.layout.private == b.layout.private
+  require a.layout.private.all_distinct(feature => feature)
+  require identical(a.bias, b.bias), identical(a.weights, b.weights)
+  claim identical(a.chance(conditions), b.chance(conditions))
+
+  prove every feature: Feature { a.layout.position(feature) == b.layout.position(feature) }
+  prove identical(a.log_odds(conditions), b.log_odds(conditions))
+}
+
 // Counting one more trip of each kind keeps this finite when no trip had a claim, or all did.
 pub fn average_log_odds(trips: [Trip]) -> F64 {
   claims = trips.count(trip => trip.had_claim)

@@ -10,10 +10,11 @@
 //
 // The weights only mean something with the same packing and hash of features, so a change to either
 // needs a new signature.
-import crc { crc32 }
+import crc { crc32, crc32_of, crc32_shows_change }
 import ./features { Feature, SlotCount, max_slots, no_feature }
 import ./layout { Layout }
-import ./model { Model }
+import ./model { Model, same_parts_same_chance }
+import ./trips { Conditions }
 
 const signature = "risktbl1"
 const slots_at = 8
@@ -28,6 +29,9 @@ pub table Damage | message: Str {
 }
 
 pub fn encode(model: Model) -> List<u8> {
+  claim result.size == 24 + 4 * model.layout.slots + 8 * model.layout.private.size
+  claim is_whole(result) and describes(result, model)
+
   var saved = copy signature.bytes
   saved.put_le32(u32(model.layout.slots))
   saved.put_le32(u32(model.layout.private.size))
@@ -39,6 +43,14 @@ pub fn encode(model: Model) -> List<u8> {
 }
 
 pub fn decode(saved: [u8]) -> Model {
+  claim if succeeds {
+    is_whole(saved) and describes(saved, result) and is_usable(result)
+  }
+
+  claim every model: Model {
+    if is_whole(saved) and describes(saved, model) and is_usable(model) { succeeds }
+  }
+
   if not saved.starts_with(signature) { fail Damage.not_a_model }
   if saved.size < features_at { fail Damage.wrong_size }
   shared_count = Int(saved.load_le32(slots_at))
@@ -60,15 +72,95 @@ pub fn decode(saved: [u8]) -> Model {
 
 // The exact table would grow without end if a feature were listed three times.
 fn can_be_private(features: [Feature]) -> Bool {
+  claim result
+    == (features.size <= max_slots
+      and not features.has(no_feature)
+      and features.all_distinct(it => it))
+
   features.size <= max_slots
     and not features.has(no_feature)
     and Set.of(features).size == features.size
 }
 
 fn put_words(edit saved: List<u8>, added: [u32]) {
+  claim saved.size == (old saved).size + 4 * added.size and saved.starts_with(old saved)
+  claim every i, word in added { saved.le32((old saved).size + 4 * i) == word }
+
   for word in added { saved.put_le32(word) }
 }
 
 fn words(saved: [u8], at: Size, count: Size) -> List<u32> {
   List.filled_by(count, i => saved.load_le32(at + 4 * i))
+}
+
+// The file has the size that it says it has, and the right checksum.
+spec fn is_whole(saved: [u8]) -> Bool {
+  saved.size >= 24
+    and saved.starts_with(signature)
+    and saved.size == 24 + 4 * saved.load_le32(8) + 8 * saved.load_le32(12)
+    and saved.load_le32(saved.size - 4) == crc32_of(0, saved[..saved.size - 4])
+}
+
+spec fn describes(saved: [u8], model: Model) -> Bool {
+  private = model.layout.private
+  saved.le32(8) == model.layout.slots
+    and saved.le32(12) == private.size
+    and saved.le32(16) == model.bias.bits()
+    and (every i, feature in private { saved.le32(20 + 4 * i) == feature })
+    and every i, weight in model.weights {
+      saved.le32(20 + 4 * private.size + 4 * i) == weight.bits()
+    }
+}
+
+pub spec fn is_usable(model: Model) -> Bool {
+  model.layout.private.size <= max_slots
+    and model.layout.private.all_distinct(feature => feature)
+    and model.bias.is_finite()
+    and every weight in model.weights { weight.is_finite() }
+}
+
+// A saved model opens, and gives every trip exactly the chance that it gave before.
+pub proof fn saving_changes_no_chance(model: Model, conditions: Conditions) {
+  require is_usable(model)
+  claim not (decode(encode(model)) fails Damage)
+  claim if decode(encode(model)) returns loaded {
+    identical(loaded.chance(conditions), model.chance(conditions))
+  }
+
+  if decode(encode(model)) returns loaded {
+    prove loaded.layout.private == model.layout.private
+    prove identical(loaded.weights, model.weights)
+    same_parts_same_chance(model, loaded, conditions)
+  }
+}
+
+pub proof fn a_changed_byte_is_refused(model: Model, at: Size, byte: u8, damaged: [u8]) {
+  require at < encode(model).size,
+    byte != encode(model)[at],
+    damaged == encode(model).with_item_at(at, byte)
+  claim decode(damaged) fails Damage
+
+  checksum_shows_change(encode(model), at, byte)
+}
+
+proof fn checksum_shows_change(saved: [u8], at: Int, byte: u8) {
+  require is_whole(saved), 0 <= at < saved.size, byte != saved[at]
+  claim not is_whole(saved.with_item_at(at, byte))
+
+  end = saved.size - 4
+  damaged = saved.with_item_at(at, byte)
+  if at < end {
+    crc32_shows_change(0, saved[..end], at, byte)
+    prove damaged[..end] == saved[..end].with_item_at(at, byte)
+    prove damaged.load_le32(end) == saved.load_le32(end)
+  } else {
+    prove damaged[..end] == saved[..end]
+    prove damaged.load_le32(end) != saved.load_le32(end)
+  }
+}
+
+pub proof fn a_changed_size_is_refused(model: Model, damaged: [u8]) {
+  require damaged.size != encode(model).size
+  require encode(model).starts_with(damaged) or damaged.starts_with(encode(model))
+  claim decode(damaged) fails Damage
 }
