@@ -3,6 +3,7 @@
 // Reads or makes up trips, fits a claims model to some of them, and reports its error on the rest
 // and the collisions that remain. It can save that model, and later use it to price new trips.
 import cli
+import csv
 import io
 import system { unquoted_line }
 import ./census { max_trips }
@@ -71,6 +72,14 @@ data Refused { message: Text }
 fn main() -> u8 {
   claim before fit(used) { last cli.read<Options>(_, _, _, _, _) returned used }
 
+  // Nothing is printed until all the work has succeeded, and no file is written but by a save.
+  claim before io.write_stdout(printed) {
+    (last fit returned shown and printed == shown)
+      or (last predict returned priced and printed == priced)
+  }
+
+  claim never uses files except [files.read, io.save]
+
   options = cli.read<Options>("risktable") catch e { return cli.report(e) }
   text = {
     if (options.predict, options.model) is (some(trips), some(model)) {
@@ -123,6 +132,16 @@ fn fit(options: Options) -> Text {
       and top == (options.top else default_top)
   }
 
+  // The model with private slots is saved where it was asked for, or there's no report.
+  claim if succeeds and options.save is not none { io.save returned _ }
+  claim before io.save(path, saved, _) {
+    options.save is some(file)
+      and path == file.path()
+      and last Study.run returned found
+      and last model_file.encode(found.learned.refined) returned bytes
+      and saved == bytes
+  }
+
   settings = Settings {
     slots: options.slots else default_slots,
     private_slots: options.private_slots else default_private_slots,
@@ -167,6 +186,13 @@ fn study_file(path: Path, test_trips: TripCount?, settings: Settings) -> Study {
 }
 
 fn load_trips(path: Path) -> List<Trip> {
+  claim if succeeds {
+    any io.read(from, _) returned contents {
+      from == path
+        and trip_file.are_trips_of(result, csv.table_of(csv.without_bom(contents, true), ','))
+    }
+  }
+
   contents = io.read(path)
   trip_file.read_trips(contents) catch fault { fail refusal(path, fault.message()) }
 }
@@ -186,3 +212,21 @@ fn load_model(path: Path) -> Model {
 }
 
 fn refusal(path: Path, reason: Str) -> Refused { Refused { message: "{path.display()}: {reason}" } }
+
+// Whichever trips are held back, and wherever they came from, the same bytes are saved.
+pub proof fn held_back_trips_change_no_byte(
+  this_world: World?,
+  these: [Trip],
+  that_world: World?,
+  those: [Trip],
+  training_count: Size,
+  settings: Settings,
+) {
+  require training_count < these.size, training_count < those.size, training_count <= max_trips
+  require these[..training_count] == those[..training_count]
+  claim if Study.run(this_world, these, training_count, settings) returns one {
+    if Study.run(that_world, those, training_count, settings) returns other {
+      model_file.encode(one.learned.refined) == model_file.encode(other.learned.refined)
+    }
+  }
+}
