@@ -127,11 +127,7 @@ pub proof fn saving_changes_no_chance(model: Model, conditions: Conditions) {
     identical(loaded.chance(conditions), model.chance(conditions))
   }
 
-  if decode(encode(model)) returns loaded {
-    prove loaded.layout.private == model.layout.private
-    prove identical(loaded.weights, model.weights)
-    same_parts_same_chance(model, loaded, conditions)
-  }
+  if decode(encode(model)) returns loaded { same_parts_same_chance(model, loaded, conditions) }
 }
 
 pub proof fn a_changed_byte_is_refused(model: Model, at: Size, byte: u8, damaged: [u8]) {
@@ -148,15 +144,7 @@ proof fn checksum_shows_change(saved: [u8], at: Int, byte: u8) {
   claim not is_whole(saved.with_item_at(at, byte))
 
   end = saved.size - 4
-  damaged = saved.with_item_at(at, byte)
-  if at < end {
-    crc32_shows_change(0, saved[..end], at, byte)
-    prove damaged[..end] == saved[..end].with_item_at(at, byte)
-    prove damaged.load_le32(end) == saved.load_le32(end)
-  } else {
-    prove damaged[..end] == saved[..end]
-    prove damaged.load_le32(end) != saved.load_le32(end)
-  }
+  if at < end { crc32_shows_change(0, saved[..end], at, byte) }
 }
 
 pub proof fn a_changed_size_is_refused(model: Model, damaged: [u8]) {

@@ -97,8 +97,6 @@ fn trips_in(text: Str) -> List<Trip> {
       conditions_in(rows.row, places),
       claim_in(rows.row[claim_place]),
     ) else fail first_bad_value(rows, header, Column.all)
-    prove is_same(rows.row, table[1 + trips.size])
-    prove is_written(Trip { conditions, had_claim }, table[0], table[1 + trips.size])
     trips.push(Trip { conditions, had_claim })
   }
 
