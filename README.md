@@ -2,11 +2,11 @@
 
 Fits a small logistic model of the chance that a motorcycle courier's trip ends in a claim.
 
-It makes up trips from a seed. Each has 15 features, which are all the combinations of its district,
-hour, weather and road type. They're hashed into one fixed array of weights, where they collide. A
-second pass moves the most frequent colliding features into a small exact table, which gives each a
-private weight, and the model is fitted again. Both models are then tested on trips that were held
-back.
+It reads trips from a file, or makes them up from a seed. Each has 15 features, which are all the
+combinations of its district, hour, weather and road type. They're hashed into one fixed array of
+weights, where they collide. A second pass moves the most frequent colliding features into a small
+exact table, which gives each a private weight, and the model is fitted again. Both models are then
+tested on trips that were held back. The second can be saved, and used later to price new trips.
 
 ## Running it
 
@@ -56,11 +56,55 @@ feature. So above, 512 private slots take over half of all uses out of the crowd
 
     tmp/risktable --districts 20 --slots 16384 --private-slots 8000 --top 10
 
-On four cores, the default run takes 0.4 s and 35 MB, and 200 million trips take a minute and 1.8 GB.
-Each trip is held in 8 bytes. The second pass counts every feature that occurs, at about 45 bytes
-each, though the fitted model doesn't need those counts. Each shared slot takes up to 12 bytes.
-Sizes aren't checked against the machine's memory, and running out ends the run. A bad option
-exits with 2, and a report that can't be written exits with 1.
+On four cores, the default run takes 0.4 s and 35 MB, and 200 million trips take a minute and 1.8
+GB. Each trip is held in 8 bytes. The second pass counts every feature that occurs, at about 45
+bytes each, though the fitted model doesn't need those counts. Each shared slot takes up to 12
+bytes. Sizes aren't checked against the machine's memory, and running out ends the run.
+
+## Your own trips
+
+    tmp/risktable --from trips.csv --save claims.model
+    tmp/risktable --predict new.csv --model claims.model > priced.csv
+
+A file of trips is comma-separated UTF-8, with quoted values as a spreadsheet writes them. It may
+have either line ending, a byte-order mark, empty lines and no last line ending. Its header names
+these columns once each, in any order, among any others:
+
+| Column | Values |
+|-|-|
+| `district` | 1 to 1048575 |
+| `hour` | 0 to 23 |
+| `weather` | clear, drizzle, storm or fog |
+| `road` | street, avenue, highway, cobbles or dirt |
+| `claim` | 0 or 1. `--predict` doesn't need or check it. |
+
+Numbers are digits alone, and may have leading zeros. Names and words have to match exactly. One
+fault refuses the whole file, and the message gives the first:
+
+    risktable: trips.csv: line 5: hour has to be a number from 0 to 23
+
+**`--from FILE`** takes the trips in the file's order, and holds back the last `--test-trips` of
+them, or else the last fifth, rounded up. At least one has to be left for training. The report has
+no "true odds" row. It can't be used with `--trips`, `--districts` or `--seed`.
+
+**`--save MODEL`** writes the model with private slots before the report is printed, whether the
+trips were read or made up. An earlier file is replaced only once the new one is whole. A model
+takes 24 bytes, plus 4 for each shared slot and 8 for each private slot in use. src/model_file.stet
+gives the format.
+
+**`--predict FILE --model MODEL`** takes no other option. It prints the file's header and rows with
+a last column, `chance`, to six decimal places. The other values are as they came, and are quoted
+only if they have a comma, a quote or a line break. Lines end with a line feed. A feature that
+training never saw uses its shared slot. A model that's damaged is refused.
+
+A file is read whole into memory, and `--predict` holds its output there too, until the last row has
+been checked. Ten million trips in a 300 MB file take 3 s and 380 MB to fit, and 2 s and 670 MB to
+price. With `--save`, each shared slot takes up to 16 bytes.
+
+## Exit codes
+A bad option exits with 2. A file that's refused, or can't be read or written, exits with 1, is
+named on standard error, and leaves standard output empty. Output that can't be written exits with 1
+too.
 
 ## What's proved
 These hold for every run that finishes. That a run does finish isn't proved.
@@ -88,6 +132,21 @@ These hold for every run that finishes. That a run does finish isn't proved.
   trips.
 - Errors are measured on all the held-back trips and no others, and no model is fitted to those
   trips first.
+- Given the same training trips and settings, the saved model is the same, byte for byte, whatever
+  trips are held back, and whether they were read or made up.
+
+**Files of trips**
+- If `--from` accepts a file, its header names each needed column once, and every row has as many
+  values as the header. Each row below the header becomes exactly one trip, in order, with the
+  values that are written in those columns. What counts as a row is defined by Stet's csv library.
+- The last `--test-trips` of those are held back, or else the last fifth, rounded up.
+
+**Saved models**
+- With `--save`, the model with private slots is saved to that path, or there's no report. Its size
+  is as given above.
+- A saved model opens, and gives every trip exactly the chance that it gave before, provided that
+  its weights and bias are finite. That training leaves them finite is only tested.
+- A saved model is refused if it's cut short or lengthened, or has any one byte changed.
 
 **The report's numbers**
 - Once the options are read, each is passed on unchanged. Both models are fitted to all the training
@@ -109,7 +168,14 @@ These hold for every run that finishes. That a run does finish isn't proved.
 - The arithmetic of the log loss and the Brier score, and that each model is given its own.
 - That the hash spreads features evenly, and that the made-up trips follow the true odds.
 - That each private slot lowers the number of collisions by exactly one.
-- Reading the options, their defaults and the exit codes.
+- Reading the options, their defaults, which ones can go together, and the exit codes.
+- That every good file of trips is accepted, and the line and the words for a bad one's first fault.
+- All that `--predict` does with the model once it's open: that each row comes back once, in order,
+  with its values and its own chance, and the arithmetic that turns log odds into a chance.
+- That a refused file leaves standard output empty.
+- That a kill, a power cut or a failing disk during a save leaves the earlier model or the new one,
+  and that two saves at once leave one whole model.
+- Fitting, saving and pricing ten million trips, in test/files.sh.
 - That the default report is the one above on every run, on one core or several.
 - That private slots lower the error at the default sizes. They needn't at all sizes: with few trips
   and many epochs, they overfit.
