@@ -1,12 +1,10 @@
 # Notes
 
 ## Open questions about the spec
-- **May another column hold bytes that aren't UTF-8?** We say no. Other columns "may hold anything",
-  but the file has to be UTF-8, so one that was saved as Latin-1 is refused at its first such line.
-- **May a column that isn't needed be repeated?** We say yes. Only the needed columns have to be
-  named once. So pricing a file that already has a `chance` column gives it a second one.
-- **Should `--save` refuse the file that `--from` names?** It doesn't, since the ticket lets it
-  replace any earlier file. So `--from a.csv --save a.csv` replaces the trips with their model.
+- **Should `--balance` count the held-back trips?** We say no, since they would then change the
+  saved model, against rule 8, and the errors would be measured on trips that the model had seen.
+  But the ticket's example totals a whole file. Its held-back trips' chances needn't add up to their
+  claims, so its total can still be off. `--test-trips 1` balances on all of a file but one trip.
 
 ## Rules that must always hold
 1. Each feature uses exactly one weight: its private one if it has one, and otherwise the one in
@@ -27,6 +25,10 @@
 10. An earlier file is only replaced by a whole model, and the report is only printed after that.
 11. A model that's cut short or lengthened, or has any one byte changed, is refused.
 12. A run that refuses a file, or can't read or write one, prints nothing on standard output.
+13. A balanced model expects as many claims of its training trips as they had, as closely as its
+    bias can be stored, unless they had no claims or nothing but claims.
+14. Balancing changes only the bias, and no weight or slot.
+15. A run never overwrites the trips that it reads.
 
 ## Other rules
 - A feature that's left alone in its slot no longer collides. It stays there, and the private slot
@@ -44,6 +46,13 @@
 - The report's "private slots" are those in use, which may be fewer than `--private-slots`.
 - Shares are rounded to two places, so "0.00%" can appear while a few collisions remain.
 - A list of features that would be empty is left out of the report.
+- Balancing adds up the chances before they're rounded to six places, so those that `--predict`
+  prints can add up to slightly more or less.
+- Bytes that aren't UTF-8 refuse a file, in any column.
+- A column that isn't needed may be repeated, so pricing a file that has a `chance` column gives it a
+  second one.
+- A `--save` that names the `--from` file is refused before that's read, so ahead of any fault in it.
+  A hard link counts as the same file.
 - `claim` is a number like the others, so `01` is a claim.
 - A line of spaces, of commas or of `""` isn't empty, and so is a row.
 - A quote inside an unquoted value is broken quoting, and so is a carriage return outside quotes
