@@ -52,7 +52,7 @@
 - A column that isn't needed may be repeated, so pricing a file that has a `chance` column gives it a
   second one.
 - A `--save` that names the `--from` file is refused before that's read, so ahead of any fault in it.
-  A hard link counts as the same file.
+  So is one that can't be checked, such as a loop of links. A hard link counts as the same file.
 - `claim` is a number like the others, so `01` is a claim.
 - A line of spaces, of commas or of `""` isn't empty, and so is a row.
 - A quote inside an unquoted value is broken quoting, and so is a carriage return outside quotes

@@ -142,6 +142,21 @@ fn fit(options: Options) -> Text {
       and saved == bytes
   }
 
+  // Nothing is saved over the trips, and a run that asks for that fits nothing.
+  claim before io.save(path, _, _) {
+    if options.from is some(file) { io.is_same_file(file.path(), path) returned false }
+  }
+
+  claim before Study.run(_, _, _, _) {
+    if (options.from, options.save) is (some(trips), some(model)) {
+      io.is_same_file(trips.path(), model.path()) returned false
+    }
+  }
+
+  if (options.from, options.save) is (some(trips), some(model)) {
+    refuse_to_replace(trips.path(), model.path())
+  }
+
   settings = Settings {
     slots: options.slots else default_slots,
     private_slots: options.private_slots else default_private_slots,
@@ -159,6 +174,12 @@ fn fit(options: Options) -> Text {
   }
 
   report.render(found, options.top else default_top)
+}
+
+fn refuse_to_replace(trips_path: Path, model_path: Path) {
+  if io.is_same_file(trips_path, model_path) {
+    fail refusal(model_path, "saving there would replace the trips in {trips_path.display()}")
+  }
 }
 
 fn study_made_up(options: Options, settings: Settings) -> Study {

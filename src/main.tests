@@ -482,3 +482,78 @@ test "--predict refuses any other option, even at its default" with scenarios {
     expect result.stderr.contains("--predict can't be used with {option.cut(' ').0}")
   })
 }
+
+const trip_header = "district,hour,weather,road,claim\n"
+
+const five_rows = """
+  7,12,clear,street,0
+  7,8,drizzle,avenue,0
+  31,12,clear,street,0
+  31,19,storm,dirt,1
+  500,19,fog,cobbles,1
+
+  """
+
+// The training trips are four of each of those rows, and one more of each is held back.
+fn sorted_trips() -> Text {
+  trip_header + five_rows.lines().map(line => "{line}\n".repeat(4)).join("") + five_rows
+}
+
+const fit_sorted = "--from sorted.csv --slots 8 --private-slots 2 --epochs 8 --top 2"
+
+const sorted_report = """
+  Trips           trips  claims
+    for training     20       8
+    held back         5       2
+
+  Error on held-back trips  log loss  Brier score
+    average claim rate      0.673183     0.240083
+    shared slots only       0.441945     0.136282
+    with private slots      0.390671     0.110325
+
+  Collisions among 65 features   before   after
+    shared slots                      8       8
+    private slots                     0       2
+    collisions                       57      55
+    slots with a collision            8       8
+    features that collide            65      63
+    their share of all uses     100.00%  94.67%
+
+  Most frequent with a private slot  trips   weight
+    street                               8  -0.1160
+    clear                                8  -0.1160
+
+  Most frequent that still collide  trips  slot  shared with
+    clear, street                       8     2           11
+    12h                                 8     2           11
+
+  """
+
+test "--save refuses the file that --from reads, which can still be fitted" with scenarios {
+  path = each("sorted.csv", "./sorted.csv", "/here/sorted.csv", "old/../sorted.csv")
+  with_tool(() => {
+    write_file("sorted.csv", sorted_trips())
+    write_file("old/m", "earlier")
+    expect run_command("--from sorted.csv --save {path}")
+      == refused("{path}: saving there would replace the trips in sorted.csv")
+    expect read_file("sorted.csv") == sorted_trips()
+    expect run_command(fit_sorted) == CommandResult { stdout: sorted_report }
+  })
+}
+
+test "saving over the trips is refused before they're read" with scenarios {
+  with_tool(() => {
+    write_file("bad.csv", bad_trips)
+    expect run_command("--from bad.csv --save bad.csv")
+      == refused("bad.csv: saving there would replace the trips in bad.csv")
+  })
+}
+
+test "--save still replaces a copy of the trips" with scenarios {
+  with_tool(() => {
+    write_file("trips.csv", eleven_trips)
+    write_file("m", eleven_trips)
+    expect model_file.decode(saved_by(fit_eleven)).layout.slots == 8
+    expect read_file("trips.csv") == eleven_trips
+  })
+}

@@ -57,6 +57,16 @@ if [ -w /dev/full ]; then
   grep -q 'the output was lost' errors
 fi
 
+# No path or link lets a save replace the trips.
+ln -s few.csv soft
+ln few.csv hard
+ln -s . here
+for name in few.csv "$PWD/few.csv" soft hard here/soft /dev/stdin; do
+  expect_refusal "$name: saving there would replace" --from few.csv --save "$name" < few.csv
+  expect_refusal "would replace the trips in $name" --from "$name" --save few.csv < few.csv
+done
+head -n 100 trips.csv | cmp - few.csv
+
 # A fault in the very last line still leaves no output, and the earlier model.
 echo 'last,7,24,clear,street,0' >> trips.csv
 expect_refusal 'trips.csv: line 10000002: hour' --predict trips.csv --model model
