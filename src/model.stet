@@ -1,4 +1,5 @@
 // A logistic model: a trip's log odds of a claim are a bias plus the weights of its features.
+import ./balance { chance_at, closest_bias }
 import ./features {
   Feature, combinations, features_per_trip, full_feature, has_feature, splitting_is_exact,
 }
@@ -79,8 +80,15 @@ pub fn Model.log_odds(self, conditions: Conditions) -> F64 {
 }
 
 // Returns the chance of a claim, from 0 to 1.
-pub fn Model.chance(self, conditions: Conditions) -> F64 {
-  1.0 / (1.0 + (-@log_odds(conditions)).exp())
+pub fn Model.chance(self, conditions: Conditions) -> F64 { chance_at(@log_odds(conditions)) }
+
+// Moves the bias until these trips' chances add up to their claims. No bias will do if they had no
+// claims, or nothing but claims.
+pub fn Model.balanced(take self, trips: [Trip]) -> Model {
+  claims = trips.count(trip => trip.had_claim)
+  if claims == 0 or claims == trips.size { return self }
+  totals = trips.map(trip => total(@weights, positions_of(@layout, trip.conditions)))
+  Model { ..self, bias: closest_bias(totals, claims) }
 }
 
 // How the exact table's cells are arranged makes no difference to a prediction.
