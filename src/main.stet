@@ -42,6 +42,7 @@ data Options {
   slots: SlotCount?,             // how many weights the shared array has, 2048 by default
   private_slots: PrivateCount?,  // how many features the exact table has room for, 512 by default
   epochs: EpochCount?,           // how many times to go over the training trips, 2 by default
+  balance: Bool,                 // make the training trips' chances add up to their claims
   top: RowCount?,                // how many features to show in each list, 5 by default
   seed: u64?,                    // chooses the made-up trips, 1 by default
   save: cli.File?,               // also write the model with private slots to this file
@@ -60,6 +61,7 @@ data Options {
     predict is none or slots is none, "--predict can't be used with --slots",
     predict is none or private_slots is none, "--predict can't be used with --private-slots",
     predict is none or epochs is none, "--predict can't be used with --epochs",
+    predict is none or not balance, "--predict can't be used with --balance",
     predict is none or top is none, "--predict can't be used with --top",
     predict is none or seed is none, "--predict can't be used with --seed",
     predict is none or save is none, "--predict can't be used with --save"
@@ -111,6 +113,7 @@ fn fit(options: Options) -> Text {
     used.slots == (options.slots else default_slots)
       and used.private_slots == (options.private_slots else default_private_slots)
       and used.epochs == (options.epochs else default_epochs)
+      and used.balance == options.balance
       and if options.from is some(file) {
         studied is none
           and last load_trips(file.path()) returned all_trips
@@ -161,6 +164,7 @@ fn fit(options: Options) -> Text {
     slots: options.slots else default_slots,
     private_slots: options.private_slots else default_private_slots,
     epochs: options.epochs else default_epochs,
+    balance: options.balance,
   }
 
   found = if options.from is some(file) {

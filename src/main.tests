@@ -96,10 +96,11 @@ test "the number of held-back trips changes no weight and no slot" with scenario
 }
 
 fn expect_plain_report(request: Request) {
-  Request { trips, test_trips, districts, slots, private_slots, epochs, top, seed } = request
+  Request { trips, test_trips, districts, slots, private_slots, epochs, top, seed, .. } = request
   result = run_command(
     "--trips {trips} --test-trips {test_trips} --districts {districts} --slots {slots} "
       + "--private-slots {private_slots} --epochs {epochs} --top {top} --seed {seed}"
+      + (if request.balance { " --balance" } else { "" })
   )
   expect result.exit_code == 0 and result.stderr == ""
   expect result.stdout.lines().map(line => line.words().list().join(" ")) == expected_lines(request)
@@ -117,6 +118,7 @@ test "a report in which every option matters agrees with the plain version" with
     epochs: 7,
     top: 9,
     seed: u64.max_value() - 1,
+    balance: each(false, true),
   }))
 }
 
@@ -144,6 +146,7 @@ test "any small report agrees with the plain version" (
   private_slots: u8,
   extra_epochs: Few,
   top: u8,
+  balance: Bool,
 ) with scenarios {
   with_tool(() => expect_plain_report(Request {
     trips: 1 + extra_trips,
@@ -154,6 +157,7 @@ test "any small report agrees with the plain version" (
     epochs: 1 + extra_epochs,
     top,
     seed,
+    balance,
   }))
 }
 
@@ -337,7 +341,8 @@ test "the same training trips give the same file, whatever is held back" (
   others: List<Trip>,
   last: Trip,
 ) with scenarios {
-  options = "--slots 32 --private-slots 10"
+  balance = each("", " --balance")
+  options = "--slots 32 --private-slots 10{balance}"
   with_tool(() => {
     write_file(
       "trips.csv",
@@ -472,6 +477,7 @@ test "--predict refuses any other option, even at its default" with scenarios {
     "--slots 2048",
     "--private-slots 512",
     "--epochs 2",
+    "--balance",
     "--top 5",
     "--seed 1",
     "--save b",
@@ -555,5 +561,124 @@ test "--save still replaces a copy of the trips" with scenarios {
     write_file("m", eleven_trips)
     expect model_file.decode(saved_by(fit_eleven)).layout.slots == 8
     expect read_file("trips.csv") == eleven_trips
+  })
+}
+
+test "--balance reports, saves and prices with the balanced models" with scenarios {
+  with_tool(() => {
+    write_file("sorted.csv", sorted_trips())
+    write_file("five.csv", trip_header + five_rows)
+    report = sorted_report
+      .replace("0.441945     0.136282", "0.441393     0.136484")
+      .replace("0.390671     0.110325", "0.389121     0.110754")
+    expect run_command("{fit_sorted} --balance --save m") == CommandResult { stdout: report }
+    expect run_command("--predict five.csv --model m").stdout == """
+      district,hour,weather,road,claim,chance
+      7,12,clear,street,0,0.216441
+      7,8,drizzle,avenue,0,0.213125
+      31,12,clear,street,0,0.345774
+      31,19,storm,dirt,1,0.756144
+      500,19,fog,cobbles,1,0.468516
+
+      """
+  })
+}
+
+test "--balance leaves the models as fitted when there's nothing but claims" with scenarios {
+  options = "--slots 10 --private-slots 3 --epochs 2 --top 0 --balance"
+  with_tool(() => {
+    write_file(
+      "claims.csv",
+      trip_header + "7,12,clear,street,1\n31,19,storm,dirt,1\n7,19,storm,street,1\n",
+    )
+    write_file("five.csv", trip_header + five_rows)
+    expect run_command("--from claims.csv --save m {options}").stdout == """
+      Trips           trips  claims
+        for training      2       2
+        held back         1       1
+
+      Error on held-back trips  log loss  Brier score
+        average claim rate      0.287682     0.062500
+        shared slots only       0.249864     0.048882
+        with private slots      0.254972     0.050653
+
+      Collisions among 30 features  before   after
+        shared slots                    10      10
+        private slots                    0       3
+        collisions                      20      17
+        slots with a collision           7       7
+        features that collide           27      24
+        their share of all uses     90.00%  80.00%
+
+      """
+    expect run_command("--predict five.csv --model m").stdout == """
+      district,hour,weather,road,claim,chance
+      7,12,clear,street,0,0.778323
+      7,8,drizzle,avenue,0,0.771320
+      31,12,clear,street,0,0.775354
+      31,19,storm,dirt,1,0.775864
+      500,19,fog,cobbles,1,0.771492
+
+      """
+  })
+}
+
+test "--balance leaves the models as fitted when there are no claims" with scenarios {
+  options = "--districts 3 --slots 16 --private-slots 2 --top 0 --seed 2 --balance"
+  with_tool(() => {
+    expect run_command("--trips 6 --test-trips 2 {options}").stdout == """
+      Trips           trips  claims
+        for training      6       0
+        held back         2       0
+
+      Error on held-back trips  log loss  Brier score
+        average claim rate      0.133531     0.015625
+        shared slots only       0.120389     0.012865
+        with private slots      0.121024     0.012993
+        true odds               0.042576     0.001751
+
+      Collisions among 68 features   before   after
+        shared slots                     16      16
+        private slots                     0       2
+        collisions                       52      50
+        slots with a collision           16      16
+        features that collide            68      66
+        their share of all uses     100.00%  91.11%
+
+      """
+  })
+}
+
+// Every held-back trip has a claim, so counting even one of them would show.
+test "the training trips' prices add up to their claims, whatever is held back" with scenarios {
+  training = World { seed: 1, districts: 7 }.make_trips(200)
+  held_back = training[..50].map(trip => Trip { ..trip, had_claim: true })
+  with_tool(() => {
+    write_file("trips.csv", file_of(training + held_back))
+    write_file("training.csv", file_of(training))
+    expect saved_by("--from trips.csv --balance")
+      == saved_by("--trips 200 --test-trips 1 --districts 7 --balance")
+
+    priced = run_command("--predict training.csv --model m").stdout
+    expected =
+      priced.lines()[1..].sum(line => { line.cut_last(',').1?.to_float() else panic("no chance") })
+    expect (expected - F64(training.count(trip => trip.had_claim))).abs() < 200.0 * 1e-6
+  })
+}
+
+test "--balance changes only the bias and the checksum of a saved model" with scenarios {
+  with_tool(() => {
+    (fitted, balanced) = (saved_by(fit_forty), saved_by("{fit_forty} --balance"))
+    end = fitted.size - 4
+    expect balanced.size == fitted.size and balanced[16..20] != fitted[16..20]
+    expect balanced[..16] == fitted[..16] and balanced[20..end] == fitted[20..end]
+  })
+}
+
+test "--balance takes no value" with scenarios {
+  option = each("--balance=true", "--balance=false", "--balance 1")
+  with_tool(() => {
+    result = run_command("{fit_forty} {option}")
+    expect result.exit_code == 2 and result.stdout == ""
   })
 }

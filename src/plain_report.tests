@@ -1,5 +1,5 @@
-// Works out the whole report the slow way, from README.md and NOTES.md. It borrows only the hash
-// and the training from the program, and each of those has tests of its own.
+// Works out the whole report the slow way, from README.md and NOTES.md. It borrows only the hash,
+// the training and the balancing from the program, and each of those has tests of its own.
 import ./features { SlotCount, slot_of }
 import ./layout { Layout }
 import ./model { Model }
@@ -15,6 +15,7 @@ pub data Request {
   epochs: Size,
   top: Size,
   seed: u64,
+  balance: Bool = false,
 }
 
 // `fields` has the district, hour, weather and road, each counted from 1, or 0 if it's left out.
@@ -22,7 +23,7 @@ data Seen { name: Text, fields: List<Int>, trips: Int }
 
 // Returns the report's lines, with one space between words.
 pub fn expected_lines(request: Request) -> List<Text> {
-  Request { slots, epochs, top, .. } = request
+  Request { slots, top, .. } = request
   world = World { seed: request.seed, districts: u32(request.districts) }
   training = world.make_trips(request.trips)
   held_back = copy world.make_trips(request.trips + request.test_trips)[request.trips..]
@@ -35,8 +36,8 @@ pub fn expected_lines(request: Request) -> List<Text> {
     moved.push(next)
   }
 
-  hashed = Model.fit(Layout.new(slots, []), training, epochs)
-  refined = Model.fit(Layout.new(slots, moved.map(it => it.packed())), training, epochs)
+  hashed = fit(Layout.new(slots, []), training, request)
+  refined = fit(Layout.new(slots, moved.map(it => it.packed())), training, request)
   average = (F64(claims(training) + 1) / F64(training.size - claims(training) + 1)).ln()
   var lines: List<Text> = [
     "Trips trips claims",
@@ -70,6 +71,11 @@ pub fn expected_lines(request: Request) -> List<Text> {
   }
 
   lines
+}
+
+fn fit(layout: Layout, training: [Trip], request: Request) -> Model {
+  model = Model.fit(layout, training, request.epochs)
+  if request.balance { model.balanced(training) } else { model }
 }
 
 fn collision_lines(all: [Seen], staying: [Seen], slots: SlotCount) -> List<Text> {

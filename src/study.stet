@@ -9,7 +9,7 @@ import ./score { Score }
 import ./trips { Trip }
 import ./world { World }
 
-pub data Settings { slots: SlotCount, private_slots: Size, epochs: Size }
+pub data Settings { slots: SlotCount, private_slots: Size, epochs: Size, balance: Bool = false }
 
 // All that's learned from the training trips. `hashed` has only the shared slots, and `refined` has
 // the private ones too.
@@ -37,7 +37,7 @@ pub fn Study.run(world: World?, trips: [Trip], training_count: Size, settings: S
 fn measure_errors(learned: Learned, world: World?, held_back: [Trip]) -> Errors {
   // Every error is measured on all the held-back trips, and nothing is learned from them first.
   claim before Score.of(scored_on, _) { scored_on == held_back }
-  claim Model.fit never called and average_log_odds never called
+  claim Model.fit never called and Model.balanced never called and average_log_odds never called
 
   Errors {
     average: Score.of(held_back, _ => learned.average_log_odds),
@@ -71,19 +71,19 @@ fn learn(training: [Trip], settings: Settings) -> Learned {
   claim result.refined.layout.slots == settings.slots
   claim result.refined.layout.private
     == choose_private(result.census, settings.slots, settings.private_slots).map(it => it.feature)
-  claim identical(result.hashed, Model.fit(result.hashed.layout, training, settings.epochs))
-  claim identical(result.refined, Model.fit(result.refined.layout, training, settings.epochs))
+  claim identical(result.hashed, train(result.hashed.layout, training, settings))
+  claim identical(result.refined, train(result.refined.layout, training, settings))
 
   // These two are about the trips and the weights, and don't depend on how the slots were chosen.
   claim is_fair(result.refined.layout, training, settings.private_slots)
   claim wastes_nothing(result.refined.layout, training, settings.private_slots)
 
-  Settings { slots, private_slots, epochs } = settings
+  Settings { slots, private_slots, .. } = settings
   census = rank_features(training)
   private = choose_private(census, slots, private_slots).map(counted => counted.feature)
   (hashed, refined) = parallel.both_complete(
-    () => Model.fit(Layout.new(slots, []), training, epochs),
-    () => Model.fit(Layout.new(slots, private), training, epochs),
+    () => train(Layout.new(slots, []), training, settings),
+    () => train(Layout.new(slots, private), training, settings),
   )
 
   // The proof that nothing is wasted takes a long search without these steps.
@@ -98,6 +98,15 @@ fn learn(training: [Trip], settings: Settings) -> Learned {
   }
 
   Learned { average_log_odds: average_log_odds(training), census, hashed, refined }
+}
+
+fn train(take layout: Layout, training: [Trip], settings: Settings) -> Model {
+  claim if Model.fit(old layout, training, settings.epochs) returns fitted {
+    identical(result, if settings.balance { fitted.balanced(training) } else { fitted })
+  }
+
+  model = Model.fit(layout, training, settings.epochs)
+  if settings.balance { model.balanced(training) } else { model }
 }
 
 // If two features of the training trips still use one weight, the table is full, and all that's in

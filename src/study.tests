@@ -47,3 +47,16 @@ test "a private slot tells a dangerous trip from a safe one, where one shared sl
   expect (study.errors.hashed.brier - 0.25).abs() < 0.001
   expect study.errors.refined.brier < 0.02
 }
+
+test "each model is balanced by its own amount, and nothing else that's learned changes" {
+  trips = city.make_trips(400)
+  fitted = Study.run(city, trips, 300, small).learned
+  balanced = Study.run(city, trips, 300, Settings { ..small, balance: true }).learned
+  expect Learned { ..balanced, hashed: fitted.hashed, refined: fitted.refined } == fitted
+
+  claims = F64(trips[..300].count(trip => trip.had_claim))
+  (before, after) = each((fitted.hashed, balanced.hashed), (fitted.refined, balanced.refined))
+  expect Model.of(after.layout, before.bias, after.weights) == before
+  expect (trips[..300].sum(trip => before.chance(trip.conditions)) - claims).abs() > 0.01
+  expect (trips[..300].sum(trip => after.chance(trip.conditions)) - claims).abs() < 1e-5
+}
