@@ -5,6 +5,8 @@
 // one step of the bias makes up for, on a large file that's nearly all claims.
 pub const units_per_claim = 1 << 62
 
+const block_size = 256
+
 pub inline fn chance_at(log_odds: F64) -> F64 { 1.0 / (1.0 + (-log_odds).exp()) }
 
 pub inline fn in_units(chance: F64) -> Int {
@@ -31,7 +33,14 @@ pub fn closest_bias(totals: [F32], claims: Size) -> F32 {
   if shortfall < excess { under } else { over }
 }
 
-// The bias is added in single precision, as it is when a trip is priced.
-fn expected_units(totals: [F32], bias: F32) -> i128 {
-  totals.sum(total => i128(in_units(chance_at(total + bias))))
+// The bias is added in single precision, as it is when a trip is priced. The chances are worked out
+// a block at a time, since that loop is only vectorized when it's apart from the sum.
+simd fn expected_units(totals: [F32], bias: F32) -> i128 {
+  var sum: i128 = 0, chances = [0.0; block_size]
+  for block in totals.chunks(block_size) {
+    for at, total in block { chances[at] = chance_at(total + bias) }
+    for at in 0..block.size { sum += in_units(chances[at]) }
+  }
+
+  sum
 }

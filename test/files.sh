@@ -48,6 +48,13 @@ tail -n 1000000 priced.csv | awk -F , -v reported="$reported" '
   END { miss = loss / NR - reported; exit !(-0.00001 < miss && miss < 0.00001) }'
 rm priced.csv
 
+# Balanced, the training trips' chances add up to their claims. One step of the bias is worth 0.18
+# here, so the closest is within 0.1. The training trips are eight times the first tenth.
+"$PROGRAM" --from trips.csv --balance --save balanced > /dev/null
+head -n 1000001 trips.csv | "$PROGRAM" --predict /dev/stdin --model balanced | awk -F , '
+  NR > 1 { miss += 8 * ($7 - $6) }
+  END { exit !(NR == 1000001 && -0.1 < miss && miss < 0.1) }'
+
 # Output that can't be written is an error.
 head -n 100 trips.csv > few.csv
 if [ -w /dev/full ]; then

@@ -65,6 +65,11 @@ Most frequent that still collide  trips  slot  shared with
   10h, clear, cobbles             2,951  1516          193
 END
 
+# A balanced model doesn't depend on the number of cores either.
+"$PROGRAM" --balance --save balanced > /dev/null
+STET_CORES=1 "$PROGRAM" --balance --save one_core > /dev/null
+cmp balanced one_core
+
 # A report that can't be written is an error.
 if [ -w /dev/full ]; then
   code=0
