@@ -1,5 +1,5 @@
 // A logistic model: a trip's log odds of a claim are a bias plus the weights of its features.
-import ./balance { chance_at, closest_bias }
+import ./balance { chance_at, closest_bias, is_balancing }
 import ./features {
   Feature, combinations, features_per_trip, full_feature, has_feature, splitting_is_exact,
 }
@@ -85,10 +85,32 @@ pub fn Model.chance(self, conditions: Conditions) -> F64 { chance_at(@log_odds(c
 // Moves the bias until these trips' chances add up to their claims. No bias will do if they had no
 // claims, or nothing but claims.
 pub fn Model.balanced(take self, trips: [Trip]) -> Model {
+  claim identical(result.layout, old @layout) and identical(result.weights, old @weights)
+  claim if trips.all(trip => trip.had_claim) or not trips.any(trip => trip.had_claim) {
+    identical(result, old self)
+  } else {
+    result.bias.is_finite()
+      and is_balancing(result.bias, totals_of(result, trips), trips.count(trip => trip.had_claim))
+  }
+
   claims = trips.count(trip => trip.had_claim)
   if claims == 0 or claims == trips.size { return self }
   totals = trips.map(trip => total(@weights, positions_of(@layout, trip.conditions)))
   Model { ..self, bias: closest_bias(totals, claims) }
+}
+
+spec fn totals_of(model: Model, trips: [Trip]) -> [F32] {
+  trips.map(trip => total(model.weights, positions_of(model.layout, trip.conditions)))
+}
+
+// Whatever its bias, the chances that balancing adds up are the ones that a model gives.
+pub proof fn balancing_adds_the_real_chances(model: Model, other: Model, trips: [Trip], at: Size) {
+  require at < trips.size
+  require identical(model.layout, other.layout), identical(model.weights, other.weights)
+  claim identical(
+    other.chance(trips[at].conditions),
+    chance_at(totals_of(model, trips)[at] + other.bias),
+  )
 }
 
 // How the exact table's cells are arranged makes no difference to a prediction.
