@@ -59,11 +59,7 @@ simd fn expected_units(totals: [F32], bias: F32) -> i128 {
     invariant 0 <= done <= totals.size and sum == surplus(totals[..done], 0, bias)
 
     block = totals[done..].first_items(block_size)
-    for at, total in block {
-      invariant every k in 0..at { identical(chances[k], chance_at(totals[done + k] + bias)) }
-
-      chances[at] = chance_at(total + bias)
-    }
+    for at, total in block { chances[at] = chance_at(total + bias) }
 
     for at in 0..block.size {
       invariant sum == surplus(totals[..done + at], 0, bias)
