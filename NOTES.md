@@ -49,10 +49,10 @@
 - Balancing adds up the chances before they're rounded to six places, so those that `--predict`
   prints can add up to slightly more or less.
 - Bytes that aren't UTF-8 refuse a file, in any column.
-- A column that isn't needed may be repeated, so pricing a file that has a `chance` column gives it a
-  second one.
-- A `--save` that names the `--from` file is refused before that's read, so ahead of any fault in it.
-  So is one that can't be checked, such as a loop of links. A hard link counts as the same file.
+- A column that isn't needed may be repeated, so pricing a file that has a `chance` column gives it
+  a second one.
+- A `--save` that names the `--from` file is refused before that's read, so ahead of any fault in
+  it. So is one that can't be checked, such as a loop of links. A hard link counts as the same file.
 - `claim` is a number like the others, so `01` is a claim.
 - A line of spaces, of commas or of `""` isn't empty, and so is a row.
 - A quote inside an unquoted value is broken quoting, and so is a carriage return outside quotes

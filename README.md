@@ -63,7 +63,7 @@ bytes. Sizes aren't checked against the machine's memory, and running out ends t
 
 ## Your own trips
 
-    tmp/risktable --from trips.csv --save claims.model
+    tmp/risktable --from trips.csv --balance --save claims.model
     tmp/risktable --predict new.csv --model claims.model > priced.csv
 
 A file of trips is comma-separated UTF-8, with quoted values as a spreadsheet writes them. It may
@@ -87,10 +87,22 @@ fault refuses the whole file, and the message gives the first:
 them, or else the last fifth, rounded up. At least one has to be left for training. The report has
 no "true odds" row. It can't be used with `--trips`, `--districts` or `--seed`.
 
+**`--balance`** moves each model's bias, once it's fitted, until the training trips' chances add up
+to the number of claims that they had, as closely as a 32-bit bias allows. It works on made-up trips
+too. If the training trips have no claims, or nothing but claims, the models stay as fitted. The
+report gives the balanced models' errors, and `--save` writes the balanced model.
+
+Held-back trips aren't counted, so a whole file's total can still be off. One file of 1,250,000
+trips, sorted by district, had 63,457 claims. Its chances added up to 67,939 as fitted, to 63,901
+with `--balance`, and to 63,457 with `--balance --test-trips 1`, which leaves the reported errors
+meaningless.
+
 **`--save MODEL`** writes the model with private slots before the report is printed, whether the
 trips were read or made up. An earlier file is replaced only once the new one is whole. A model
 takes 24 bytes, plus 4 for each shared slot and 8 for each private slot in use. src/model_file.stet
-gives the format.
+gives the format. If MODEL is the file that `--from` reads, by any path or link, the run is refused
+before anything is fitted. A save that's killed may leave a hidden file, `.MODEL.….saving~`, and the
+next save removes whatever has that name.
 
 **`--predict FILE --model MODEL`** takes no other option. It prints the file's header and rows with
 a last column, `chance`, to six decimal places. The other values are as they came, and are quoted
@@ -99,12 +111,13 @@ training never saw uses its shared slot. A model that's damaged is refused.
 
 A file is read whole into memory, and `--predict` holds its output there too, until the last row has
 been checked. Ten million trips in a 300 MB file take 3 s and 380 MB to fit, and 2 s and 670 MB to
-price. With `--save`, each shared slot takes up to 16 bytes.
+price. With `--save`, each shared slot takes up to 16 bytes. `--balance` adds about a second to
+that fit, and needs 8 more bytes for each training trip.
 
 ## Exit codes
 A bad option exits with 2. A file that's refused, or can't be read or written, exits with 1, is
-named on standard error, and leaves standard output empty. Output that can't be written exits with 1
-too.
+named on standard error, and leaves standard output empty. So does a `--save` that would replace the
+trips. Output that can't be written exits with 1 too.
 
 ## What's proved
 These hold for every run that finishes. That a run does finish isn't proved.
@@ -125,9 +138,19 @@ These hold for every run that finishes. That a run does finish isn't proved.
 - Each private slot holds a different feature of the training trips, which would otherwise still be
   sharing. The table never holds more than it has room for.
 
+**Balancing**
+- With `--balance`, each model is the fitted one, balanced on the training trips. Without it, each
+  is exactly as fitted.
+- Balancing changes no weight or slot. With no claims, or nothing but claims, it changes nothing.
+- Otherwise the new bias is finite. If the lowest bias expects too few claims and the highest
+  doesn't, it's the closer of two neighboring 32-bit floats, of which one expects too few claims and
+  the other doesn't. The chances are those that the model gives, each rounded down to a multiple of
+  2^-62 and added exactly. That the claims are always within that reach, and that no bias further
+  away is closer, are only tested.
+
 **Held-back trips**
-- Given the same training trips, the weights and the choice of slots are exactly the same, whatever
-  trips are held back.
+- Given the same training trips, the weights, the bias and the choice of slots are exactly the same,
+  whatever trips are held back.
 - Making up more trips never changes the earlier ones, so `--test-trips` can't change the training
   trips.
 - Errors are measured on all the held-back trips and no others, and no model is fitted to those
@@ -144,6 +167,8 @@ These hold for every run that finishes. That a run does finish isn't proved.
 **Saved models**
 - With `--save`, the model with private slots is saved to that path, or there's no report. Its size
   is as given above.
+- With `--from` and `--save`, nothing is fitted or saved unless Stet's io library has found that
+  they aren't the same file. That's asked once, so a link that's changed during a run isn't noticed.
 - A saved model opens, and gives every trip exactly the chance that it gave before, provided that
   its weights and bias are finite. That training leaves them finite is only tested.
 - A saved model is refused if it's cut short or lengthened, or has any one byte changed.
@@ -162,7 +187,7 @@ These hold for every run that finishes. That a run does finish isn't proved.
 ## What's only tested
 - The printed report, including the percentages, the features' names and the list of private
   weights. Every word is compared with a plain version, for generated options. That version borrows
-  the program's trips, hash and training.
+  the program's trips, hash, training and balancing.
 - The arithmetic of training: the first bias, the learning rate and the size of each step. It's
   compared with a plain version in double precision.
 - The arithmetic of the log loss and the Brier score, and that each model is given its own.
@@ -172,10 +197,11 @@ These hold for every run that finishes. That a run does finish isn't proved.
 - That every good file of trips is accepted, and the line and the words for a bad one's first fault.
 - All that `--predict` does with the model once it's open: that each row comes back once, in order,
   with its values and its own chance, and the arithmetic that turns log odds into a chance.
+- That the trips' file is recognized by another path, a symbolic link or a hard link.
 - That a refused file leaves standard output empty.
 - That a kill, a power cut or a failing disk during a save leaves the earlier model or the new one,
   and that two saves at once leave one whole model.
-- Fitting, saving and pricing ten million trips, in test/files.sh.
+- Fitting, balancing, saving and pricing ten million trips, in test/files.sh.
 - That the default report is the one above on every run, on one core or several.
 - That private slots lower the error at the default sizes. They needn't at all sizes: with few trips
   and many epochs, they overfit.
