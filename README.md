@@ -111,8 +111,8 @@ training never saw uses its shared slot. A model that's damaged is refused.
 
 A file is read whole into memory, and `--predict` holds its output there too, until the last row has
 been checked. Ten million trips in a 300 MB file take 3 s and 380 MB to fit, and 2 s and 670 MB to
-price. With `--save`, each shared slot takes up to 16 bytes. `--balance` adds about a second to
-that fit, and needs 8 more bytes for each training trip.
+price. With `--save`, each shared slot takes up to 16 bytes. `--balance` adds about a second to that
+fit, and needs 8 more bytes for each training trip.
 
 ## Exit codes
 A bad option exits with 2. A file that's refused, or can't be read or written, exits with 1, is
