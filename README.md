@@ -126,10 +126,10 @@ These hold for every run that finishes. That a run does finish isn't proved.
 - A trip is split into each combination of its conditions exactly once, and nothing else.
 - A feature's weight is found in its private slot if it has one, and otherwise in the slot that it
   hashes to. No other feature is ever sent to a private slot, even one that training never saw.
-- A prediction is the bias plus that one weight for each of the trip's features. Training on a trip
-  adds the same amount to the bias and to each feature's weight, and changes no other weight. So a
-  slot that two of the trip's features share gets it twice. Whether it's the right amount is only
-  tested.
+- A trip's log odds of a claim are the bias plus that one weight for each of its features.
+- Training on a trip adds the same amount to the bias and to each feature's weight, and changes no
+  other weight. So a slot that two of the trip's features share gets it twice. Whether it's the
+  right amount is only tested.
 
 **Private slots**
 - The second pass finds every feature of the training trips and no other, with its true count.
@@ -142,21 +142,19 @@ These hold for every run that finishes. That a run does finish isn't proved.
 - With `--balance`, each model is the fitted one, balanced on the training trips. Without it, each
   is exactly as fitted.
 - Balancing changes no weight or slot. With no claims, or nothing but claims, it changes nothing.
-- Otherwise the new bias is finite. If the lowest bias expects too few claims and the highest
-  doesn't, it's the closer of two neighboring 32-bit floats, of which one expects too few claims and
-  the other doesn't. The chances are those that the model gives, each rounded down to a multiple of
-  2^-62 and added exactly. That the claims are always within that reach, and that no bias further
-  away is closer, are only tested.
+- Otherwise the training trips' chances add up to their claims, to within one step of the 32-bit
+  bias, provided that the lowest possible bias expects too few claims and the highest expects
+  enough. It's only tested that they always do, and that no distant bias is closer.
+- Nothing is promised about the total for any other trips, or for a whole file.
 
 **Held-back trips**
-- Given the same training trips, the weights, the bias and the choice of slots are exactly the same,
-  whatever trips are held back.
+- Given the same training trips and settings, the weights, the bias and the choice of slots are
+  exactly the same, whatever trips are held back. So is the saved model, byte for byte, whether the
+  trips were read or made up.
 - Making up more trips never changes the earlier ones, so `--test-trips` can't change the training
   trips.
-- Errors are measured on all the held-back trips and no others, and no model is fitted to those
-  trips first.
-- Given the same training trips and settings, the saved model is the same, byte for byte, whatever
-  trips are held back, and whether they were read or made up.
+- Errors are measured on the held-back trips and no others, and no model is fitted to those trips
+  first. That each of them counts once is only tested.
 
 **Files of trips**
 - If `--from` accepts a file, its header names each needed column once, and every row has as many
@@ -167,16 +165,20 @@ These hold for every run that finishes. That a run does finish isn't proved.
 **Saved models**
 - With `--save`, the model with private slots is saved to that path, or there's no report. Its size
   is as given above.
-- With `--from` and `--save`, nothing is fitted or saved unless Stet's io library has found that
-  they aren't the same file. That's asked once, so a link that's changed during a run isn't noticed.
+- With `--from` and `--save`, nothing is fitted or saved unless a check has found that they name
+  different files. The trips can still be lost if a link is changed after that check, or if they
+  have the name of the save's hidden file.
 - A saved model opens, and gives every trip exactly the chance that it gave before, provided that
   its weights and bias are finite. That training leaves them finite is only tested.
 - A saved model is refused if it's cut short or lengthened, or has any one byte changed.
 
+Those last two are proved of the code that turns a model into bytes and back. The `--predict`
+command, which uses that code, is only tested.
+
 **The report's numbers**
-- Once the options are read, each is passed on unchanged. Both models are fitted to all the training
-  trips, for as many epochs as were asked for, and the first has no private slots.
-- The trips and claims are counted from the right trips.
+- Once a fit's options are read, each is passed on unchanged. Both models are fitted to all the
+  training trips, for as many epochs as were asked for, and the first has no private slots.
+- The counts of trips and claims are the true ones, both for training and held back.
 - For each model, the counts of collisions, of slots with one, of features that collide and of their
   uses are the true ones for the training trips. So is the list of the most frequent that still
   collide, with each one's slot and how many it's shared with. A feature that only the held-back
@@ -195,8 +197,9 @@ These hold for every run that finishes. That a run does finish isn't proved.
 - That each private slot lowers the number of collisions by exactly one.
 - Reading the options, their defaults, which ones can go together, and the exit codes.
 - That every good file of trips is accepted, and the line and the words for a bad one's first fault.
-- All that `--predict` does with the model once it's open: that each row comes back once, in order,
-  with its values and its own chance, and the arithmetic that turns log odds into a chance.
+- The `--predict` command: that it opens the model that's named, that it stops if that's damaged,
+  and that each row comes back once, in order, with its values and its own chance.
+- The arithmetic that turns log odds into a chance, which pricing and balancing share.
 - That the trips' file is recognized by another path, a symbolic link or a hard link.
 - That a refused file leaves standard output empty.
 - That a kill, a power cut or a failing disk during a save leaves the earlier model or the new one,
