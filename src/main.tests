@@ -682,3 +682,64 @@ test "--balance takes no value" with scenarios {
     expect result.exit_code == 2 and result.stdout == ""
   })
 }
+
+const held_back_rows = """
+  7,12,clear,street,0
+  7,8,fog,avenue,0
+  31,19,storm,dirt,1
+  500,3,drizzle,highway,0
+  7,12,clear,street,0
+
+  """
+
+test "sorted training trips and the same ones reversed get the same prices" with scenarios {
+  rows: List<Text> = [
+    "31,19,storm,dirt,0\n".repeat(3),
+    "31,19,storm,dirt,1\n".repeat(3),
+    "500,3,drizzle,cobbles,1\n",
+    "500,3,drizzle,highway,0\n",
+    "7,12,clear,street,0\n".repeat(6),
+    "7,12,clear,street,1\n".repeat(2),
+    "7,8,fog,avenue,0\n".repeat(4),
+  ]
+  training = each(rows.join(""), rows.reversed().join(""))
+  options = "--save m --slots 16 --private-slots 2 --epochs 9 --top 1"
+  with_tool(() => {
+    write_file("trips.csv", trip_header + training + held_back_rows)
+    write_file("five.csv", trip_header + held_back_rows)
+    expect run_command("--from trips.csv {options}").stdout == """
+      Trips           trips  claims
+        for training     20       6
+        held back         5       1
+
+      Error on held-back trips  log loss  Brier score
+        average claim rate      0.535420     0.173967
+        shared slots only       0.403806     0.118781
+        with private slots      0.409787     0.120710
+
+      Collisions among 67 features  before   after
+        shared slots                    16      16
+        private slots                    0       2
+        collisions                      52      50
+        slots with a collision          14      14
+        features that collide           66      64
+        their share of all uses     98.00%  91.33%
+
+      Most frequent with a private slot  trips   weight
+        district 7                          12  -0.0577
+
+      Most frequent that still collide  trips  slot  shared with
+        clear                               8    14            2
+
+      """
+    expect run_command("--predict five.csv --model m").stdout == """
+      district,hour,weather,road,claim,chance
+      7,12,clear,street,0,0.280134
+      7,8,fog,avenue,0,0.160809
+      31,19,storm,dirt,1,0.435685
+      500,3,drizzle,highway,0,0.319824
+      7,12,clear,street,0,0.280134
+
+      """
+  })
+}
