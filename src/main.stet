@@ -255,3 +255,23 @@ pub proof fn held_back_trips_change_no_byte(
     }
   }
 }
+
+// In whatever order the training trips come, the same report is printed and the same bytes saved.
+pub proof fn training_order_changes_no_byte(
+  world: World?,
+  these: [Trip],
+  those: [Trip],
+  training_count: Size,
+  settings: Settings,
+  top: Size,
+) {
+  require training_count < these.size, training_count < those.size, training_count <= max_trips
+  require is_permutation(these[..training_count], those[..training_count])
+  require these[training_count..] == those[training_count..]
+  claim if Study.run(world, these, training_count, settings) returns one {
+    if Study.run(world, those, training_count, settings) returns other {
+      report.render(one, top) == report.render(other, top)
+        and model_file.encode(one.learned.refined) == model_file.encode(other.learned.refined)
+    }
+  }
+}

@@ -1,4 +1,5 @@
 // These tests run the real main on a simulated machine.
+import random
 import server/scenarios {
   CommandResult, check_all_or_nothing, check_concurrent, read_file, read_file_bytes, remove_file,
   run_command, write_file,
@@ -741,5 +742,27 @@ test "sorted training trips and the same ones reversed get the same prices" with
       7,12,clear,street,0,0.280134
 
       """
+  })
+}
+
+// Some trips differ only in their claim, so a tie that's left in the file's order would show.
+test "the training trips give the same report and model in any order" (
+  others: List<Trip>,
+  last: Trip,
+  seed: u64,
+  balance: Bool,
+) with scenarios {
+  var training = others + [last, Trip { ..last, had_claim: not last.had_claim }]
+  flag = if balance { " --balance" } else { "" }
+  command = "--from trips.csv --test-trips 1 --slots 32 --private-slots 10 --save m{flag}"
+  with_tool(() => {
+    write_file("trips.csv", file_of(training + [last]))
+    first = (run_command(command), read_file_bytes("m"))
+    expect first.0.exit_code == 0
+
+    var rng = random.new(seed)
+    rng.shuffle(edit training)
+    write_file("trips.csv", file_of(training + [last]))
+    expect (run_command(command), read_file_bytes("m")) == first
   })
 }
