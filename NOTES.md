@@ -29,6 +29,9 @@
     bias can be stored, unless they had no claims or nothing but claims.
 14. Balancing changes only the bias, and no weight or slot.
 15. A run never overwrites the trips that it reads.
+16. The same training trips, in any order, give the same report and the same saved model, byte for
+    byte.
+17. Every epoch learns from each training trip exactly once, and from no held-back trip.
 
 ## Other rules
 - A feature that's left alone in its slot no longer collides. It stays there, and the private slot

@@ -8,6 +8,10 @@ weights, where they collide. A second pass moves the most frequent colliding fea
 exact table, which gives each a private weight, and the model is fitted again. Both models are then
 tested on trips that were held back. The second can be saved, and used later to price new trips.
 
+The order of the training trips doesn't matter. The n of them are ranked by district, hour, weather,
+road and claim, and numbered from 0. Every epoch takes numbers 0, s, 2s and so on, modulo n, where s
+is the first whole number above 0.618034 × n that has no common factor with n.
+
 ## Running it
 
     stet build -o tmp/risktable
@@ -21,8 +25,8 @@ That prints:
 
     Error on held-back trips  log loss  Brier score
       average claim rate      0.200091     0.047982
-      shared slots only       0.189691     0.046726
-      with private slots      0.188856     0.046611
+      shared slots only       0.189647     0.046718
+      with private slots      0.188833     0.046606
       true odds               0.183780     0.046030
 
     Collisions among 423,176 features   before    after
@@ -34,11 +38,11 @@ That prints:
       their share of all uses          100.00%   45.80%
 
     Most frequent with a private slot    trips   weight
-      clear                            500,307  -0.3989
-      street                           375,750  -0.3129
-      drizzle                          250,249   0.0123
-      avenue                           249,279  -0.0961
-      clear, street                    188,092   0.0029
+      clear                            500,307  -0.4105
+      street                           375,750  -0.3121
+      drizzle                          250,249  -0.0009
+      avenue                           249,279  -0.1013
+      clear, street                    188,092   0.0214
 
     Most frequent that still collide  trips  slot  shared with
       23h, cobbles                    2,961   138          204
@@ -57,7 +61,7 @@ feature. So above, 512 private slots take over half of all uses out of the crowd
     tmp/risktable --districts 20 --slots 16384 --private-slots 8000 --top 10
 
 On four cores, the default run takes 0.4 s and 35 MB, and 200 million trips take a minute and 1.8
-GB. Each trip is held in 8 bytes. The second pass counts every feature that occurs, at about 45
+GB. Each trip is held in 8 bytes, and takes 4 more while the trips are put in order. The second pass counts every feature that occurs, at about 45
 bytes each, though the fitted model doesn't need those counts. Each shared slot takes up to 12
 bytes. Sizes aren't checked against the machine's memory, and running out ends the run.
 
@@ -83,19 +87,17 @@ fault refuses the whole file, and the message gives the first:
 
     risktable: trips.csv: line 5: hour has to be a number from 0 to 23
 
-**`--from FILE`** takes the trips in the file's order, and holds back the last `--test-trips` of
-them, or else the last fifth, rounded up. At least one has to be left for training. The report has
-no "true odds" row. It can't be used with `--trips`, `--districts` or `--seed`.
+**`--from FILE`** holds back the file's last `--test-trips` trips, or else its last fifth, rounded
+up. At least one has to be left for training. The report has no "true odds" row. It can't be used
+with `--trips`, `--districts` or `--seed`.
 
 **`--balance`** moves each model's bias, once it's fitted, until the training trips' chances add up
 to the number of claims that they had, as closely as a 32-bit bias allows. It works on made-up trips
 too. If the training trips have no claims, or nothing but claims, the models stay as fitted. The
 report gives the balanced models' errors, and `--save` writes the balanced model.
 
-Held-back trips aren't counted, so a whole file's total can still be off. One file of 1,250,000
-trips, sorted by district, had 63,457 claims. Its chances added up to 67,939 as fitted, to 63,901
-with `--balance`, and to 63,457 with `--balance --test-trips 1`, which leaves the reported errors
-meaningless.
+Held-back trips aren't counted, so a whole file's total can still be off. `--balance --test-trips 1`
+counts all but one trip, and leaves the reported errors meaningless.
 
 **`--save MODEL`** writes the model with private slots before the report is printed, whether the
 trips were read or made up. An earlier file is replaced only once the new one is whole. A model
@@ -137,6 +139,12 @@ These hold for every run that finishes. That a run does finish isn't proved.
   frequent than both, or that win the tie by district, hour, weather and road.
 - Each private slot holds a different feature of the training trips, which would otherwise still be
   sharing. The table never holds more than it has room for.
+
+**The order of training**
+- Every epoch learns from each training trip exactly once, in the order given above, and from no
+  other trip.
+- The same training trips in any order, with the same held-back trips and settings, give the same
+  report and the same saved model, byte for byte.
 
 **Balancing**
 - With `--balance`, each model is the fitted one, balanced on the training trips. Without it, each
@@ -205,6 +213,8 @@ command, which uses that code, is only tested.
 - That a kill, a power cut or a failing disk during a save leaves the earlier model or the new one,
   and that two saves at once leave one whole model.
 - Fitting, balancing, saving and pricing ten million trips, in test/files.sh.
+- That ten million sorted trips price their largest district within 2% of its claims, with or
+  without `--balance`, in test/sorted.sh.
 - That the default report is the one above on every run, on one core or several.
 - That private slots lower the error at the default sizes. They needn't at all sizes: with few trips
   and many epochs, they overfit.

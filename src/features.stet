@@ -43,6 +43,16 @@ pub inline fn full_feature(conditions: Conditions) -> Feature {
     | u32(Int(conditions.road) + 1)
 }
 
+// Undoes `full_feature`.
+pub inline fn conditions_of(full: Feature) -> Conditions {
+  Conditions {
+    district: full >> 11,
+    hour: u8((full & hour_bits) >> 6) - 1,
+    weather: Weather.all[((full & weather_bits) >> 3) - 1],
+    road: Road.all[(full & road_bits) - 1],
+  }
+}
+
 // Returns every combination of a full feature's fields, ending with the full feature itself.
 pub inline fn combinations(full: Feature) -> [Feature; features_per_trip] {
   var features = [no_feature; features_per_trip]

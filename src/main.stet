@@ -10,6 +10,7 @@ import ./census { max_trips }
 import ./features { SlotCount, max_slots }
 import ./model { Model }
 import ./model_file
+import ./order { any_order_gives_the_same }
 import ./report
 import ./study { Settings, Study }
 import ./trip_file
@@ -274,4 +275,6 @@ pub proof fn training_order_changes_no_byte(
         and model_file.encode(one.learned.refined) == model_file.encode(other.learned.refined)
     }
   }
+
+  any_order_gives_the_same(these[..training_count], those[..training_count])
 }

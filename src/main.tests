@@ -185,8 +185,8 @@ const eleven_trips_report = """
 
   Error on held-back trips  log loss  Brier score
     average claim rate      0.639108     0.223333
-    shared slots only       0.763192     0.269993
-    with private slots      0.712245     0.260981
+    shared slots only       0.763352     0.269616
+    with private slots      0.711862     0.260401
 
   Collisions among 87 features   before   after
     shared slots                      8       8
@@ -197,9 +197,9 @@ const eleven_trips_report = """
     their share of all uses     100.00%  88.33%
 
   Most frequent with a private slot  trips   weight
-    clear                                5  -0.1283
-    district 7                           5  -0.0387
-    street                               4  -0.0939
+    clear                                5  -0.1282
+    district 7                           5  -0.0423
+    street                               4  -0.0927
 
   Most frequent that still collide  trips  slot  shared with
     district 7, clear                   4     7            7
@@ -300,8 +300,8 @@ const forty_trips_report = """
 
   Error on held-back trips  log loss  Brier score
     average claim rate      0.074108     0.005102
-    shared slots only       0.062368     0.003656
-    with private slots      0.063167     0.003748
+    shared slots only       0.066837     0.004181
+    with private slots      0.067073     0.004210
     true odds               0.036232     0.001480
 
   Collisions among 367 features   before   after
@@ -313,7 +313,7 @@ const forty_trips_report = """
     their share of all uses      100.00%  89.83%
 
   Most frequent with a private slot  trips   weight
-    clear                               19  -0.0035
+    clear                               19  -0.0016
 
   Most frequent that still collide  trips  slot  shared with
     district 1, clear                  10     5           22
@@ -403,8 +403,8 @@ test "it prices new trips with a model of a file's trips" with scenarios {
     )
     expect run_command("--predict new.csv --model m") == CommandResult {
       stdout: "district,hour,weather,road,courier,claim,chance\n"
-        + "7,19,storm,cobbles,\"Souza, \"\"Zé\"\"\",,0.656451\n"
-        + "7,12,clear,street,Lima,?,0.115319\n900,04,fog,dirt,,0,0.452598\n",
+        + "7,19,storm,cobbles,\"Souza, \"\"Zé\"\"\",,0.648827\n"
+        + "7,12,clear,street,Lima,?,0.114706\n900,04,fog,dirt,,0,0.452567\n",
     }
   })
 }
@@ -414,7 +414,7 @@ test "it prices a trip with a model of made-up trips" with scenarios {
     _ = saved_by(fit_forty)
     write_file("one.csv", one_trip)
     expect run_command("--predict one.csv --model m") == CommandResult {
-      stdout: "road,weather,hour,district,chance\ncobbles,storm,19,7,0.059854\n",
+      stdout: "road,weather,hour,district,chance\ncobbles,storm,19,7,0.061811\n",
     }
   })
 }
@@ -515,8 +515,8 @@ const sorted_report = """
 
   Error on held-back trips  log loss  Brier score
     average claim rate      0.673183     0.240083
-    shared slots only       0.441945     0.136282
-    with private slots      0.390671     0.110325
+    shared slots only       0.445978     0.136352
+    with private slots      0.388479     0.107855
 
   Collisions among 65 features   before   after
     shared slots                      8       8
@@ -527,8 +527,8 @@ const sorted_report = """
     their share of all uses     100.00%  94.67%
 
   Most frequent with a private slot  trips   weight
-    street                               8  -0.1160
-    clear                                8  -0.1160
+    street                               8  -0.1211
+    clear                                8  -0.1211
 
   Most frequent that still collide  trips  slot  shared with
     clear, street                       8     2           11
@@ -570,16 +570,16 @@ test "--balance reports, saves and prices with the balanced models" with scenari
     write_file("sorted.csv", sorted_trips())
     write_file("five.csv", trip_header + five_rows)
     report = sorted_report
-      .replace("0.441945     0.136282", "0.441393     0.136484")
-      .replace("0.390671     0.110325", "0.389121     0.110754")
+      .replace("0.445978     0.136352", "0.445619     0.136611")
+      .replace("0.388479     0.107855", "0.387172     0.108396")
     expect run_command("{fit_sorted} --balance --save m") == CommandResult { stdout: report }
     expect run_command("--predict five.csv --model m").stdout == """
       district,hour,weather,road,claim,chance
-      7,12,clear,street,0,0.216441
-      7,8,drizzle,avenue,0,0.213125
-      31,12,clear,street,0,0.345774
-      31,19,storm,dirt,1,0.756144
-      500,19,fog,cobbles,1,0.468516
+      7,12,clear,street,0,0.227208
+      7,8,drizzle,avenue,0,0.228832
+      31,12,clear,street,0,0.322821
+      31,19,storm,dirt,1,0.733998
+      500,19,fog,cobbles,1,0.487142
 
       """
   })
@@ -634,8 +634,8 @@ test "--balance leaves the models as fitted when there are no claims" with scena
 
       Error on held-back trips  log loss  Brier score
         average claim rate      0.133531     0.015625
-        shared slots only       0.120389     0.012865
-        with private slots      0.121024     0.012993
+        shared slots only       0.120307     0.012849
+        with private slots      0.120925     0.012974
         true odds               0.042576     0.001751
 
       Collisions among 68 features   before   after

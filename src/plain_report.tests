@@ -74,8 +74,20 @@ pub fn expected_lines(request: Request) -> List<Text> {
 }
 
 fn fit(layout: Layout, training: [Trip], request: Request) -> Model {
-  model = Model.fit(layout, training, request.epochs)
+  model = Model.fit(layout, in_plain_order(training), request.epochs)
   if request.balance { model.balanced(training) } else { model }
+}
+
+pub fn in_plain_order(trips: [Trip]) -> List<Trip> {
+  if trips.is_empty() { return [] }
+  ranked = trips.sorted_by(trip => {
+    Conditions { district, hour, weather, road } = trip.conditions
+    (district, hour, Int(weather), Int(road), trip.had_claim)
+  })
+
+  var stride = 1
+  while stride * 1_000_000 <= 618_034 * trips.size or stride.gcd(trips.size) > 1 { stride += 1 }
+  List.filled_by(trips.size, turn => ranked[turn * stride % trips.size])
 }
 
 fn collision_lines(all: [Seen], staying: [Seen], slots: SlotCount) -> List<Text> {

@@ -4,6 +4,7 @@ import ./census { Counted, is_census_of, is_ranked, max_trips, rank_features, tr
 import ./features { Feature, SlotCount, slot_of }
 import ./layout { Layout }
 import ./model { Model, average_log_odds }
+import ./order { put_in_training_order, training_order }
 import ./promotion { choose_private }
 import ./score { Score }
 import ./trips { Trip }
@@ -20,13 +21,22 @@ pub data Errors { average: Score, hashed: Score, refined: Score, truth: Score? }
 pub data Study { training: Tally, held_back: Tally, learned: Learned, errors: Errors }
 
 // The world is only used to score the true odds, for comparison. Real trips have none.
-pub fn Study.run(world: World?, trips: [Trip], training_count: Size, settings: Settings) -> Study {
+pub fn Study.run(
+  world: World?,
+  take trips: List<Trip>,
+  training_count: Size,
+  settings: Settings,
+) -> Study {
   require training_count < trips.size, training_count <= max_trips
-  claim identical(result.learned, learn(trips[..training_count], settings))
-  claim identical(result.errors, measure_errors(result.learned, world, trips[training_count..]))
-  claim is_tally_of(result.training, trips[..training_count])
-  claim is_tally_of(result.held_back, trips[training_count..])
+  claim identical(result.learned, learn(training_order((old trips)[..training_count]), settings))
+  claim identical(
+    result.errors,
+    measure_errors(result.learned, world, (old trips)[training_count..]),
+  )
+  claim is_tally_of(result.training, (old trips)[..training_count])
+  claim is_tally_of(result.held_back, (old trips)[training_count..])
 
+  put_in_training_order(edit trips[..training_count])
   training = trips[..training_count]
   held_back = trips[training_count..]
   learned = learn(training, settings)

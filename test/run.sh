@@ -38,8 +38,8 @@ Trips               trips  claims
 
 Error on held-back trips  log loss  Brier score
   average claim rate      0.200091     0.047982
-  shared slots only       0.189691     0.046726
-  with private slots      0.188856     0.046611
+  shared slots only       0.189647     0.046718
+  with private slots      0.188833     0.046606
   true odds               0.183780     0.046030
 
 Collisions among 423,176 features   before    after
@@ -51,11 +51,11 @@ Collisions among 423,176 features   before    after
   their share of all uses          100.00%   45.80%
 
 Most frequent with a private slot    trips   weight
-  clear                            500,307  -0.3989
-  street                           375,750  -0.3129
-  drizzle                          250,249   0.0123
-  avenue                           249,279  -0.0961
-  clear, street                    188,092   0.0029
+  clear                            500,307  -0.4105
+  street                           375,750  -0.3121
+  drizzle                          250,249  -0.0009
+  avenue                           249,279  -0.1013
+  clear, street                    188,092   0.0214
 
 Most frequent that still collide  trips  slot  shared with
   23h, cobbles                    2,961   138          204
