@@ -67,6 +67,12 @@ pub inline fn Layout.position(self, feature: Feature) -> u32 {
   if first.feature == feature { first.position } else { otherwise }
 }
 
+// Starts to load the cells that `position` reads.
+pub inline fn Layout.prefetch(self, feature: Feature) {
+  @cells.prefetch(first_cell(feature, @cells.size))
+  @cells.prefetch(second_cell(feature, @cells.size))
+}
+
 // Nothing else can disturb a private weight, not even a feature that training never saw.
 pub proof fn private_weights_are_private(layout: Layout, owner: Feature, other: Feature) {
   require layout.private.has(owner), other != owner

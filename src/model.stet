@@ -9,6 +9,10 @@ import ./trips { Conditions, Trip }
 // The learning rate falls in a straight line from this to 0, over the whole of training.
 const first_rate = 0.01
 
+// Trips come well mixed, so in large tables nearly every lookup would wait for memory. Each trip's
+// weights are therefore found and fetched this many trips early, and its cells twice as early.
+const lead = 8
+
 type Positions = [u32; features_per_trip]
 
 pub type Model {
@@ -34,18 +38,54 @@ pub simd fn Model.fit(take layout: Layout, trips: [Trip], epochs: Size) -> Model
   var steps_left = F64(epochs) * F64(trips.size)
   rate_per_step = first_rate / steps_left
   for _ in 0..epochs {
-    for trip in trips {
-      learn_from(trip, layout, edit weights, edit bias, F32(rate_per_step * steps_left))
+    var coming = [[u32(0); features_per_trip]; lead]
+    for at in 0..min(lead, trips.size) {
+      invariant every done in 0..at { coming[done] == positions_of(layout, trips[done].conditions) }
+
+      coming[at] = positions_of(layout, trips[at].conditions)
+    }
+
+    for at, trip in trips {
+      invariant every next in at..min(at + lead, trips.size) {
+        coming[next % lead] == positions_of(layout, trips[next].conditions)
+      }
+
+      rate = F32(rate_per_step * steps_left)
+      learn_from(trip, layout, edit weights, edit bias, rate, coming[at % lead])
       steps_left -= 1.0
+      if trips.get(at + 2 * lead) is some(later) { prefetch_cells(layout, later.conditions) }
+      if trips.get(at + lead) is some(next) {
+        coming[at % lead] = positions_of(layout, next.conditions)
+        prefetch_weights(weights, coming[at % lead])
+      }
     }
   }
 
   Model { layout, bias, weights }
 }
 
+// A table that's smaller than these limits stays in the cache, and prefetching only slows it down.
+inline fn prefetch_cells(layout: Layout, conditions: Conditions) {
+  if layout.private.size < 100_000 { return }
+  for feature in combinations(full_feature(conditions)) { layout.prefetch(feature) }
+}
+
+inline fn prefetch_weights(weights: [F32], positions: Positions) {
+  if weights.size < 250_000 { return }
+  for position in positions { weights.prefetch(position) }
+}
+
 // Takes one step of gradient descent.
-inline fn learn_from(trip: Trip, layout: Layout, edit weights: [F32], edit bias: F32, rate: F32) {
+inline fn learn_from(
+  trip: Trip,
+  layout: Layout,
+  edit weights: [F32],
+  edit bias: F32,
+  rate: F32,
+  positions: Positions,
+) {
   proved require weights.size == layout.weight_count()
+  proved require positions == positions_of(layout, trip.conditions)
   claim same as plain_learn_from
 
   // A trip changes no weight but those of its own features.
@@ -53,7 +93,6 @@ inline fn learn_from(trip: Trip, layout: Layout, edit weights: [F32], edit bias:
     is_used_by(trip.conditions, layout, at) or identical(weights[at], (old weights)[at])
   }
 
-  positions = positions_of(layout, trip.conditions)
   proof total_is_plain(layout, weights, bias, trip.conditions, positions)
   predicted = 1.0 / (1.0 + (-(total(weights, positions) + bias)).exp())
   change = rate * (F32(Int(trip.had_claim)) - predicted)
