@@ -766,3 +766,18 @@ test "the training trips give the same report and model in any order" (
     expect (run_command(command), read_file_bytes("m")) == first
   })
 }
+
+const hidden_file_of_m = ".m.af63e04c8601f358.saving~"
+
+test "a save that would destroy trips is refused" with scenarios {
+  (name, arguments) = each(
+    ("t.csv", "--trips 40 --test-trips 10 --save t.csv"),
+    (hidden_file_of_m, "--from {hidden_file_of_m} --save m"),
+  )
+  with_tool(() => {
+    write_file(name, eleven_trips)
+    result = run_command(arguments)
+    expect result.exit_code == 1 and result.stdout == "" and result.stderr.contains(name)
+    expect read_file(name) == eleven_trips and read_file("m") is none
+  })
+}

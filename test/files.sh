@@ -72,6 +72,7 @@ for name in few.csv "$PWD/few.csv" soft hard here/soft /dev/stdin; do
   expect_refusal "$name: saving there would replace" --from few.csv --save "$name" < few.csv
   expect_refusal "would replace the trips in $name" --from "$name" --save few.csv < few.csv
 done
+cat few.csv | expect_refusal few.csv --from /dev/stdin --save few.csv
 head -n 100 trips.csv | cmp - few.csv
 
 # A fault in the very last line still leaves no output, and the earlier model.
