@@ -781,3 +781,38 @@ test "a save that would destroy trips is refused" with scenarios {
     expect read_file(name) == eleven_trips and read_file("m") is none
   })
 }
+
+type Start = Int where 0 <= it <= 8
+type Place = the_path | its_hidden_file
+type Source = made_up | other_file | that_file
+
+// The file begins with any part of the signature, so it may be empty, a damaged model or neither.
+test "a save loses a file only if that's empty or begins as a model does" (
+  start: Start,
+  rest: List<u8>,
+  has_trips: Bool,
+  place: Place,
+  source: Source,
+) with scenarios {
+  contents = concat(["risktbl1"[..start], if has_trips { eleven_trips.bytes } else { rest[..] }])
+  name = if place == :the_path { "old/m" } else { "old/{hidden_file_of_m}" }
+  arguments = match source {
+    :made_up => "{fit_forty}"
+    :other_file => "{fit_eleven}"
+    :that_file => "--from {name}"
+  }
+
+  with_tool(() => {
+    write_file("trips.csv", eleven_trips)
+    write_file(name, contents)
+    result = run_command("{arguments} --save old/m")
+    if source != :that_file and (contents.is_empty() or contents.starts_with("risktbl1")) {
+      expect result.exit_code == 0
+      expect model_file.decode(read_file_bytes("old/m") else []).layout.slots >= 8
+    } else {
+      expect result.exit_code == 1 and result.stdout == "" and result.stderr.contains(name)
+      expect read_file_bytes(name) == contents
+      expect place == :the_path or read_file("old/m") is none
+    }
+  })
+}
