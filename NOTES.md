@@ -28,7 +28,7 @@
 13. A balanced model expects as many claims of its training trips as they had, as closely as its
     bias can be stored, unless they had no claims or nothing but claims.
 14. Balancing changes only the bias, and no weight or slot.
-15. A run never overwrites the trips that it reads.
+15. A save never destroys trips, whether or not the run reads them.
 16. The same training trips, in any order, give the same report and the same saved model, byte for
     byte.
 17. Every epoch learns from each training trip exactly once, and from no held-back trip.
@@ -54,8 +54,11 @@
 - Bytes that aren't UTF-8 refuse a file, in any column.
 - A column that isn't needed may be repeated, so pricing a file that has a `chance` column gives it
   a second one.
-- A `--save` that names the `--from` file is refused before that's read, so ahead of any fault in
-  it. So is one that can't be checked, such as a loop of links. A hard link counts as the same file.
+- A `--save` that would destroy a file is refused before the trips are read, so ahead of any fault
+  in them. So is one that can't be checked, such as a loop of links. A hard link counts as the same
+  file, and an empty file that can't be read is refused too.
+- A save's hidden file counts as a leftover if each of its first eight bytes is the signature's or
+  0, since a power cut can leave it so.
 - `claim` is a number like the others, so `01` is a claim.
 - A line of spaces, of commas or of `""` isn't empty, and so is a row.
 - A quote inside an unquoted value is broken quoting, and so is a carriage return outside quotes

@@ -102,9 +102,13 @@ counts all but one trip, and leaves the reported errors meaningless.
 **`--save MODEL`** writes the model with private slots before the report is printed, whether the
 trips were read or made up. An earlier file is replaced only once the new one is whole. A model
 takes 24 bytes, plus 4 for each shared slot and 8 for each private slot in use. src/model_file.stet
-gives the format. If MODEL is the file that `--from` reads, by any path or link, the run is refused
-before anything is fitted. A save that's killed may leave a hidden file, `.MODEL.….saving~`, and the
-next save removes whatever has that name.
+gives the format.
+
+A save only replaces an ordinary file that's empty or begins with a model's signature, `risktbl1`,
+even if the rest is damaged. Any other is refused before anything is fitted. So is one that can't be
+read, and the file that `--from` reads, by any path or link. A save that's killed may leave a hidden
+file, `.MODEL.….saving~`, which the next save removes. If anything else has that name, such as
+trips, the save is refused. These checks don't see a file or a link that changes during the run.
 
 **`--predict FILE --model MODEL`** takes no other option. It prints the file's header and rows with
 a last column, `chance`, to six decimal places. The other values are as they came, and are quoted
@@ -118,8 +122,8 @@ fit, and needs 8 more bytes for each training trip.
 
 ## Exit codes
 A bad option exits with 2. A file that's refused, or can't be read or written, exits with 1, is
-named on standard error, and leaves standard output empty. So does a `--save` that would replace the
-trips. Output that can't be written exits with 1 too.
+named on standard error, and leaves standard output empty. So does a file that `--save` would
+destroy. Output that can't be written exits with 1 too.
 
 ## What's proved
 These hold for every run that finishes. That a run does finish isn't proved.
@@ -174,8 +178,10 @@ These hold for every run that finishes. That a run does finish isn't proved.
 - With `--save`, the model with private slots is saved to that path, or there's no report. Its size
   is as given above.
 - With `--from` and `--save`, nothing is fitted or saved unless a check has found that they name
-  different files. The trips can still be lost if a link is changed after that check, or if they
-  have the name of the save's hidden file.
+  different files.
+- Nothing is saved until the file at that path, and each hidden file that was found beside it, has
+  passed a check of its first bytes. What those checks accept, and finding the hidden files, are
+  only tested. Trips can still be lost if a file or a link is changed after the checks.
 - A saved model opens, and gives every trip exactly the chance that it gave before, provided that
   its weights and bias are finite. That training leaves them finite is only tested.
 - A saved model is refused if it's cut short or lengthened, or has any one byte changed.

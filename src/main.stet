@@ -12,6 +12,7 @@ import ./model { Model }
 import ./model_file
 import ./order { any_order_gives_the_same }
 import ./report
+import ./saving
 import ./study { Settings, Study }
 import ./trip_file
 import ./trips { Trip, max_district }
@@ -157,9 +158,18 @@ fn fit(options: Options) -> Text {
     }
   }
 
-  if (options.from, options.save) is (some(trips), some(model)) {
-    refuse_to_replace(trips.path(), model.path())
+  // Nor is any other file lost, unless it's empty or a model.
+  claim before Study.run(_, _, _, _) {
+    if options.save is some(model) { saving.is_replaceable(model.path()) returned true }
   }
+
+  claim before io.save(path, _, _) {
+    saving.is_replaceable(path) returned true and any saving.hidden_files(beside) returned found {
+      beside == path and every hidden in found { saving.is_leftover(hidden) returned true }
+    }
+  }
+
+  if options.save is some(model) { check_save(model.path(), options.from?.path()) }
 
   settings = Settings {
     slots: options.slots else default_slots,
@@ -181,10 +191,26 @@ fn fit(options: Options) -> Text {
   report.render(found, options.top else default_top)
 }
 
-fn refuse_to_replace(trips_path: Path, model_path: Path) {
-  if io.is_same_file(trips_path, model_path) {
-    fail refusal(model_path, "saving there would replace the trips in {trips_path.display()}")
+fn check_save(model_path: Path, trips_path: Path?) {
+  refuse_to_replace(trips_path, model_path)
+  if not saving.is_replaceable(model_path) { fail not_a_model(model_path) }
+  hidden_files = saving.hidden_files(model_path)
+  for at, hidden in hidden_files {
+    invariant every checked in hidden_files[..at] { saving.is_leftover(checked) returned true }
+
+    refuse_to_replace(trips_path, hidden)
+    if not saving.is_leftover(hidden) { fail not_a_model(hidden) }
   }
+}
+
+fn refuse_to_replace(trips_path: Path?, written: Path) {
+  if trips_path is some(trips) and io.is_same_file(trips, written) {
+    fail refusal(written, "saving there would replace the trips in {trips.display()}")
+  }
+}
+
+fn not_a_model(path: Path) -> Refused {
+  refusal(path, "it isn't a model, and the save would destroy it")
 }
 
 fn study_made_up(options: Options, settings: Settings) -> Study {

@@ -1,8 +1,9 @@
 // These tests run the real main on a simulated machine.
+import file_details
 import random
 import server/scenarios {
-  CommandResult, check_all_or_nothing, check_concurrent, read_file, read_file_bytes, remove_file,
-  run_command, write_file,
+  CommandResult, check_all_or_nothing, check_concurrent, main_host, read_file, read_file_bytes,
+  remove_file, run_command, write_file,
 }
 import ./plain_report { Request, expected_lines }
 
@@ -364,10 +365,10 @@ test "a model's size depends on the slots in use, and not on the room or the tri
 test "a run that's refused leaves the earlier file" with scenarios {
   with_tool(() => {
     write_file("bad.csv", bad_trips)
-    write_file("m", "earlier")
+    earlier = saved_by(fit_forty)
     expect run_command("--from bad.csv --save m")
       == refused("bad.csv: line 5: hour has to be a number from 0 to 23")
-    expect read_file("m") == "earlier"
+    expect read_file_bytes("m") == earlier
   })
 }
 
@@ -556,12 +557,26 @@ test "saving over the trips is refused before they're read" with scenarios {
   })
 }
 
-test "--save still replaces a copy of the trips" with scenarios {
+test "--save refuses a copy of the trips" with scenarios {
   with_tool(() => {
     write_file("trips.csv", eleven_trips)
     write_file("m", eleven_trips)
-    expect model_file.decode(saved_by(fit_eleven)).layout.slots == 8
-    expect read_file("trips.csv") == eleven_trips
+    expect run_command("{fit_eleven} --save m")
+      == refused("m: it isn't a model, and the save would destroy it")
+    expect read_file("trips.csv") == eleven_trips and read_file("m") == eleven_trips
+  })
+}
+
+test "--save refuses a file that it can't read" with scenarios {
+  contents = each("", "risktbl1")
+  with_tool(() => {
+    write_file("m", contents)
+    main_host().edit_disk(disk => {
+      with Fs, Disk, FileInfo, FileControl = edit disk { file_details.chmod("m", 0o200) }
+    })
+
+    expect run_command("{fit_forty} --save m") == refused("m: access is denied")
+    expect read_file("m") == contents
   })
 }
 
@@ -802,11 +817,17 @@ test "a save loses a file only if that's empty or begins as a model does" (
     :that_file => "--from {name}"
   }
 
+  // A power cut can leave any part of a hidden file missing or zeroed.
+  is_torn = place == :its_hidden_file
+    and List
+      .filled_by(min(8, contents.size), at => at)
+      .all(at => [0, "risktbl1"[at]].has(contents[at]))
   with_tool(() => {
     write_file("trips.csv", eleven_trips)
     write_file(name, contents)
     result = run_command("{arguments} --save old/m")
-    if source != :that_file and (contents.is_empty() or contents.starts_with("risktbl1")) {
+    if source != :that_file
+        and (contents.is_empty() or contents.starts_with("risktbl1") or is_torn) {
       expect result.exit_code == 0
       expect model_file.decode(read_file_bytes("old/m") else []).layout.slots >= 8
     } else {

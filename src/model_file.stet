@@ -16,7 +16,7 @@ import ./layout { Layout }
 import ./model { Model, same_parts_same_chance }
 import ./trips { Conditions }
 
-const signature = "risktbl1"
+pub const signature = "risktbl1"
 const slots_at = 8
 const private_count_at = 12
 const bias_at = 16

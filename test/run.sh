@@ -67,8 +67,8 @@ END
 
 # A balanced model doesn't depend on the number of cores either.
 "$PROGRAM" --balance --save balanced > /dev/null
-STET_CORES=1 "$PROGRAM" --balance --save one_core > /dev/null
-cmp balanced one_core
+STET_CORES=1 "$PROGRAM" --balance --save balanced_on_one_core > /dev/null
+cmp balanced balanced_on_one_core
 
 # A report that can't be written is an error.
 if [ -w /dev/full ]; then

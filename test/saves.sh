@@ -1,0 +1,43 @@
+#!/bin/sh
+# Tries what a save by the built program, $PROGRAM, does to real files. It runs in an empty folder.
+set -eu
+
+save() { "$PROGRAM" --trips 40 --test-trips 10 --save "$@"; }
+
+# Runs this command, which has to exit with 1, print nothing, and name this file.
+expect_refusal() {
+  named=$1
+  shift
+  code=0
+  "$@" > output 2> errors || code=$?
+  [ "$code" = 1 ]
+  [ ! -s output ]
+  grep -qF -- "$named" errors
+}
+
+printf 'district,hour,weather,road,claim\n7,12,clear,street,0\n7,8,fog,dirt,1\n' > trips.csv
+mkdir folder
+ln -s folder/m link
+
+# Trips are safe under the name of a save's hidden file. The second is used if the first is taken.
+for hidden in folder/.m.af63e04c8601f358.saving~ folder/.m.af63e04c8601f358-2.saving~; do
+  cp trips.csv "$hidden"
+  for model in folder/m "$PWD/folder/m" link; do
+    expect_refusal "$hidden" save "$model"
+    expect_refusal "$hidden" "$PROGRAM" --from "$hidden" --save "$model"
+    cat "$hidden" | expect_refusal "$hidden" "$PROGRAM" --from /dev/stdin --save "$model"
+  done
+  "$PROGRAM" --from "$hidden" --save folder/other > /dev/null
+  cmp trips.csv "$hidden"
+
+  # What a killed save leaves there is still removed.
+  head -c 100 folder/other > "$hidden"
+  save link > /dev/null
+  [ ! -e "$hidden" ]
+  mkdir "$hidden"
+done
+
+# Nor does a link let a save replace them.
+ln -s trips.csv soft
+expect_refusal soft save soft
+[ "$(wc -l < trips.csv)" -eq 3 ]
