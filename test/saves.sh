@@ -41,3 +41,23 @@ done
 ln -s trips.csv soft
 expect_refusal soft save soft
 [ "$(wc -l < trips.csv)" -eq 3 ]
+
+# A save that fails partway leaves the earlier model, whatever it's called.
+cramped() (ulimit -f 4 && save "$@")
+save m --seed 2 > /dev/null
+cp m earlier
+for name in m /dev/fd/3/m //dev/./fd/3/m /dev/fd/4 /dev/stdin; do
+  expect_refusal "$name" cramped "$name" 3< . 4>> m < m
+  cmp m earlier
+done
+
+# Devices, pipes and /dev/shm can be saved to.
+save /dev/null > /dev/null
+save /dev/stderr --seed 2 2>&1 > /dev/null | cmp - earlier
+if [ -w /dev/shm ]; then
+  shared=$(mktemp /dev/shm/risktable.XXXXXX)
+  trap 'rm -f "$shared"' EXIT
+  save "$shared" --seed 2 > /dev/null
+  expect_refusal "$shared" cramped "$shared"
+  cmp "$shared" earlier
+fi
