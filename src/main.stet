@@ -84,6 +84,15 @@ fn main() -> u8 {
 
   claim never uses files except [files.read, io.save]
 
+  // io.save may write in place, so it's never used on anything that could hold an earlier model.
+  claim before io.save(path, _, _) {
+    any io.stat(seen) returned found {
+      seen == path
+        and found is some(it)
+        and it.kind is :pipe | :socket | :char_device | :block_device
+    }
+  }
+
   options = cli.read<Options>("risktable") catch e { return cli.report(e) }
   text = {
     if (options.predict, options.model) is (some(trips), some(model)) {
