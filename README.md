@@ -100,9 +100,10 @@ Held-back trips aren't counted, so a whole file's total can still be off. `--bal
 counts all but one trip, and leaves the reported errors meaningless.
 
 **`--save MODEL`** writes the model with private slots before the report is printed, whether the
-trips were read or made up. An earlier file is replaced only once the new one is whole. A model
-takes 24 bytes, plus 4 for each shared slot and 8 for each private slot in use. src/model_file.stet
-gives the format.
+trips were read or made up. An earlier file is replaced only once the new one is whole. That can't
+be done by a name in /dev, such as /dev/fd/3/m, so such a name is refused unless it's in /dev/shm or
+leads to a device or a pipe. A model takes 24 bytes, plus 4 for each shared slot and 8 for each
+private slot in use. src/model_file.stet gives the format.
 
 A save only replaces an ordinary file that's empty or begins with a model's signature, `risktbl1`,
 even if the rest is damaged. Any other is refused before anything is fitted. So is one that can't be
@@ -175,8 +176,11 @@ These hold for every run that finishes. That a run does finish isn't proved.
 - The last `--test-trips` of those are held back, or else the last fifth, rounded up.
 
 **Saved models**
-- With `--save`, the model with private slots is saved to that path, or there's no report. Its size
-  is as given above.
+- With `--save`, the model with private slots is handed to a save to that path, and there's no
+  report unless that succeeds. Its size is as given above. That a file gets those very bytes is only
+  tested.
+- Nothing is written in place unless it was just found to be a device or a pipe. Any other save uses
+  the library call that replaces a file whole or not at all.
 - With `--from` and `--save`, nothing is fitted or saved unless a check has found that they name
   different files.
 - Nothing is saved until the file at that path, and each hidden file that was found beside it, has
@@ -218,6 +222,8 @@ command, which uses that code, is only tested.
 - That a refused file leaves standard output empty.
 - That a kill, a power cut or a failing disk during a save leaves the earlier model or the new one,
   and that two saves at once leave one whole model.
+- That a failed save through /dev/fd leaves the earlier model, and that /dev/null and /dev/shm can
+  be saved to, in test/saves.sh.
 - Fitting, balancing, saving and pricing ten million trips, in test/files.sh.
 - That ten million sorted trips price their largest district within 2% of its claims, with or
   without `--balance`, in test/sorted.sh.

@@ -82,7 +82,8 @@ fn main() -> u8 {
       or (last predict returned priced and printed == priced)
   }
 
-  claim never uses files except [files.read, io.save]
+  claim never uses files except [files.read, io.save, io.save_with]
+  claim never uses files except [files.read, saving.save]
 
   // io.save may write in place, so it's never used on anything that could hold an earlier model.
   claim before io.save(path, _, _) {
@@ -147,8 +148,8 @@ fn fit(options: Options) -> Text {
   }
 
   // The model with private slots is saved where it was asked for, or there's no report.
-  claim if succeeds and options.save is not none { io.save returned _ }
-  claim before io.save(path, saved, _) {
+  claim if succeeds and options.save is not none { saving.save returned _ }
+  claim before saving.save(path, saved) {
     options.save is some(file)
       and path == file.path()
       and last Study.run returned found
@@ -157,7 +158,7 @@ fn fit(options: Options) -> Text {
   }
 
   // Nothing is saved over the trips, and a run that asks for that fits nothing.
-  claim before io.save(path, _, _) {
+  claim before saving.save(path, _) {
     if options.from is some(file) { io.is_same_file(file.path(), path) returned false }
   }
 
@@ -172,7 +173,7 @@ fn fit(options: Options) -> Text {
     if options.save is some(model) { saving.is_replaceable(model.path()) returned true }
   }
 
-  claim before io.save(path, _, _) {
+  claim before saving.save(path, _) {
     saving.is_replaceable(path) returned true and any saving.hidden_files(beside) returned found {
       beside == path and every hidden in found { saving.is_leftover(hidden) returned true }
     }
@@ -194,7 +195,7 @@ fn fit(options: Options) -> Text {
   }
 
   if options.save is some(file) {
-    io.save(file.path(), model_file.encode(found.learned.refined))
+    saving.save(file.path(), model_file.encode(found.learned.refined))
   }
 
   report.render(found, options.top else default_top)

@@ -1,4 +1,4 @@
-// What a save does to the files that are already there.
+// Saves a model, and says what that would do to the files that are already there.
 import file_details
 import fnv
 import io
@@ -7,6 +7,20 @@ import ./model_file { signature }
 
 // The most bytes of a file's name that go into its hidden file's.
 const max_stem = 222
+
+// `io.save` would write any path in /dev in place, even one that leads to an ordinary file, such as
+// /dev/fd/3/m. `io.save_with` refuses those, but it also refuses devices and pipes.
+pub fn save(path: Path, bytes: [u8]) {
+  claim if succeeds { io.save returned _ or io.save_with returned _ }
+  claim before io.save(written, contents, _) { written == path and contents == bytes }
+  claim before io.save_with(written, _, _) { written == path }
+
+  if io.stat(path) is some(it) and it.kind is :pipe | :socket | :char_device | :block_device {
+    io.save(path, bytes)
+  } else {
+    io.save_with(path, add => add(bytes))
+  }
+}
 
 // Returns false for an ordinary file that has something in it, and doesn't begin as a model does.
 pub fn is_replaceable(path: Path) -> Bool {

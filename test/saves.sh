@@ -47,7 +47,7 @@ cramped() (ulimit -f 4 && save "$@")
 save m --seed 2 > /dev/null
 cp m earlier
 for name in m /dev/fd/3/m //dev/./fd/3/m /dev/fd/4 /dev/stdin; do
-  expect_refusal "$name" cramped "$name" 3< . 4>> m < m
+  expect_refusal "${name#*/./}" cramped "$name" 3< . 4>> m < m
   cmp m earlier
 done
 
