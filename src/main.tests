@@ -837,3 +837,33 @@ test "a save loses a file only if that's empty or begins as a model does" (
     }
   })
 }
+
+test "an option that's given two values is refused, even if they're equal" with scenarios {
+  (option, value) = each(
+    ("--from", "a.csv"),
+    ("--trips", "3"),
+    ("--test-trips", "3"),
+    ("--districts", "3"),
+    ("--slots", "3"),
+    ("--private-slots", "3"),
+    ("--epochs", "3"),
+    ("--top", "3"),
+    ("--seed", "3"),
+    ("--save", "m"),
+    ("--predict", "a.csv"),
+    ("--model", "m"),
+  )
+  again = each(" {value}", "={value}", " 5")
+  with_tool(() => {
+    expect run_command("{option} {value} {option}{again}") == CommandResult {
+      exit_code: 2,
+      stderr: "risktable: {option} was given twice (see --help)\n",
+    }
+  })
+}
+
+test "--balance has no value, so it may be repeated" with scenarios {
+  with_tool(() => {
+    expect saved_by("{fit_forty} --balance --balance") == saved_by("{fit_forty} --balance")
+  })
+}
