@@ -51,6 +51,7 @@
 - A list of features that would be empty is left out of the report.
 - Balancing adds up the chances before they're rounded to six places, so those that `--predict`
   prints can add up to slightly more or less.
+- `--balance` takes no value, so it may be repeated.
 - Bytes that aren't UTF-8 refuse a file, in any column.
 - A column that isn't needed may be repeated, so pricing a file that has a `chance` column gives it
   a second one.

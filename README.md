@@ -122,9 +122,10 @@ price. With `--save`, each shared slot takes up to 16 bytes. `--balance` adds ab
 fit, and needs 8 more bytes for each training trip.
 
 ## Exit codes
-A bad option exits with 2. A file that's refused, or can't be read or written, exits with 1, is
-named on standard error, and leaves standard output empty. So does a file that `--save` would
-destroy. Output that can't be written exits with 1 too.
+A bad option exits with 2, and so does one that's given two values, even equal ones. A file that's
+refused, or can't be read or written, exits with 1, is named on standard error, and leaves standard
+output empty. So does a file that `--save` would destroy. Output that can't be written exits with 1
+too.
 
 ## What's proved
 These hold for every run that finishes. That a run does finish isn't proved.

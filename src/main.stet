@@ -94,7 +94,7 @@ fn main() -> u8 {
     }
   }
 
-  options = cli.read<Options>("risktable") catch e { return cli.report(e) }
+  options = cli.read<Options>("risktable", reject_repeats: true) catch e { return cli.report(e) }
   text = {
     if (options.predict, options.model) is (some(trips), some(model)) {
       predict(trips.path(), model.path())
