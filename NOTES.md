@@ -1,10 +1,7 @@
 # Notes
 
 ## Open questions about the spec
-- **Should `--balance` count the held-back trips?** We say no, since they would then change the
-  saved model, against rule 8, and the errors would be measured on trips that the model had seen.
-  But the ticket's example totals a whole file. Its held-back trips' chances needn't add up to their
-  claims, so its total can still be off. `--test-trips 1` balances on all of a file but one trip.
+None.
 
 ## Rules that must always hold
 1. Each feature uses exactly one weight: its private one if it has one, and otherwise the one in
@@ -32,6 +29,8 @@
 16. The same training trips, in any order, give the same report and the same saved model, byte for
     byte.
 17. Every epoch learns from each training trip exactly once, and from no held-back trip.
+18. A file whose claims are split lopsidedly between training and testing gets a warning, which
+    changes no report, saved model or exit code.
 
 ## Other rules
 - A feature that's left alone in its slot no longer collides. It stays there, and the private slot
@@ -51,6 +50,8 @@
 - A list of features that would be empty is left out of the report.
 - Balancing adds up the chances before they're rounded to six places, so those that `--predict`
   prints can add up to slightly more or less.
+- The warning of a lopsided split comes after fitting and before saving, so a save that fails adds
+  a second line. Made-up trips never get it.
 - `--balance` takes no value, so it may be repeated.
 - Bytes that aren't UTF-8 refuse a file, in any column.
 - A column that isn't needed may be repeated, so pricing a file that has a `chance` column gives it
