@@ -91,6 +91,15 @@ fault refuses the whole file, and the message gives the first:
 up. At least one has to be left for training. The report has no "true odds" row. It can't be used
 with `--trips`, `--districts` or `--seed`.
 
+If the claims are split lopsidedly, one line on standard error says so:
+
+    risktable: warning: trips.csv: the claim rate is 0.00% (0 of 800,000) in the training trips, but 25.00% (50,000 of 200,000) in those held back
+
+A part's share is the file's claims times its fraction of the file's trips. The warning comes if the
+training or held-back claims differ from their share by more than a quarter of it, and also by more
+than 30. It changes no report, saved model or exit code. Only claims are compared, so a sorted file
+can still hold back whole districts or kinds of weather, with no warning.
+
 **`--balance`** moves each model's bias, once it's fitted, until the training trips' chances add up
 to the number of claims that they had, as closely as a 32-bit bias allows. It works on made-up trips
 too. If the training trips have no claims, or nothing but claims, the models stay as fitted. The
@@ -175,6 +184,8 @@ These hold for every run that finishes. That a run does finish isn't proved.
   values as the header. Each row below the header becomes exactly one trip, in order, with the
   values that are written in those columns. What counts as a row is defined by Stet's csv library.
 - The last `--test-trips` of those are held back, or else the last fifth, rounded up.
+- A file that's fitted gets one warning if its split is lopsided, by the rule above, and otherwise
+  none. The warning's words are only tested.
 
 **Saved models**
 - With `--save`, the model with private slots is handed to a save to that path, and there's no

@@ -13,6 +13,7 @@ import ./model_file
 import ./order { any_order_gives_the_same }
 import ./report
 import ./saving
+import ./split
 import ./study { Settings, Study }
 import ./trip_file
 import ./trips { Trip, max_district }
@@ -235,6 +236,11 @@ fn study_made_up(options: Options, settings: Settings) -> Study {
 }
 
 fn study_file(path: Path, test_trips: TripCount?, settings: Settings) -> Study {
+  // There's one warning if the split is lopsided, and otherwise none.
+  claim if succeeds {
+    warn.calls.size == Int(split.is_lopsided(result.training, result.held_back))
+  }
+
   trips = load_trips(path)
   held_back: Int = test_trips else trips.size.ceil_div(5)
   training_count = trips.size - held_back
@@ -244,7 +250,16 @@ fn study_file(path: Path, test_trips: TripCount?, settings: Settings) -> Study {
   }
 
   if training_count > max_trips { fail refusal(path, "it has over {max_trips} training trips") }
-  Study.run(none, trips, training_count, settings)
+  found = Study.run(none, trips, training_count, settings)
+  if split.is_lopsided(found.training, found.held_back) {
+    warn(path, split.describe(found.training, found.held_back))
+  }
+
+  found
+}
+
+fn warn(path: Path, reason: Str) {
+  Log.line("risktable: warning: {unquoted_line("{path.display()}: {reason}")}")
 }
 
 fn load_trips(path: Path) -> List<Trip> {

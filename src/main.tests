@@ -867,3 +867,57 @@ test "--balance has no value, so it may be repeated" with scenarios {
     expect saved_by("{fit_forty} --balance --balance") == saved_by("{fit_forty} --balance")
   })
 }
+
+// Returns 200 trips, of which the first few had claims.
+fn claims_first(claims: Int) -> Text {
+  trip_header
+    + List.filled_by(200, n => "{1 + n % 3},{n % 2},clear,street,{Int(n < claims)}\n").join("")
+}
+
+const fit_halves = "--test-trips 100 --slots 14 --private-slots 2 --top 0"
+
+test "a lopsided split gets a warning, and the usual report" with scenarios {
+  with_tool(() => {
+    write_file("first.csv", claims_first(62))
+    result = run_command("--from first.csv {fit_halves}")
+    expect result.exit_code == 0
+    expect result.stderr
+      == "risktable: warning: first.csv: the claim rate is 62.00% (62 of 100) "
+        + "in the training trips, but 0.00% (0 of 100) in those held back\n"
+    expect result.stdout == """
+      Trips           trips  claims
+        for training    100      62
+        held back       100       0
+
+      Error on held-back trips  log loss  Brier score
+        average claim rate      0.961411     0.381488
+        shared slots only       0.966032     0.383619
+        with private slots      0.964682     0.382987
+
+      Collisions among 47 features  before   after
+        shared slots                    14      14
+        private slots                    0       2
+        collisions                      33      31
+        slots with a collision          13      13
+        features that collide           46      44
+        their share of all uses     97.80%  84.47%
+
+      """
+
+    // Holding back one trip with a claim gives no warning, and the same model.
+    write_file("even.csv", claims_first(62).lines()[..101].join("\n") + "\n1,0,clear,street,1")
+    options = "--slots 14 --private-slots 2"
+    expect saved_by("--from first.csv --test-trips 100 {options}")
+      == saved_by("--from even.csv --test-trips 1 {options}")
+  })
+}
+
+test "a warning is one line whatever the file's name, and only comes past the limit"
+    with scenarios {
+  (claims, lines) = each((60, 0), (61, 1))
+  with_tool(() => {
+    write_file("a\nb.csv", claims_first(claims))
+    result = run_command("--from 'a\nb.csv' {fit_halves}")
+    expect result.exit_code == 0 and result.stderr.count("\n") == lines
+  })
+}

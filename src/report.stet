@@ -77,7 +77,7 @@ fn collisions_section(study: Study, before: Collisions, after: Collisions) -> Te
   ])
 }
 
-fn percent(part: Int, whole: Int) -> Text { "{(100.0 * F64(part) / F64(whole)).to_fixed(2)}%" }
+pub fn percent(part: Int, whole: Int) -> Text { "{(100.0 * F64(part) / F64(whole)).to_fixed(2)}%" }
 
 fn private_section(study: Study, top: Size) -> Text {
   model = study.learned.refined

@@ -80,3 +80,14 @@ echo 'last,7,24,clear,street,0' >> trips.csv
 expect_refusal 'trips.csv: line 10000002: hour' --predict trips.csv --model model
 expect_refusal 'trips.csv: line 10000002: hour' --from trips.csv --save model
 cmp model again
+
+# A million trips whose claims all come last get a warning. One that can't be written does no harm.
+awk 'BEGIN {
+  print "district,hour,weather,road,claim"
+  for (n = 0; n < 1000000; n++) print 1 + n % 997 "," n % 24 ",clear,street," (n >= 950000)
+}' > last.csv
+"$PROGRAM" --from last.csv > report 2> errors
+[ "$(wc -l < errors)" -eq 1 ]
+grep -q 'warning: last.csv: .* 0.00% .* 25.00% ' errors
+"$PROGRAM" --from last.csv > unwarned 2>&-
+cmp report unwarned
