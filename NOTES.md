@@ -59,8 +59,7 @@ None.
 - A `--save` that would destroy a file is refused before the trips are read, so ahead of any fault
   in them. So is one that can't be checked, such as a loop of links. A hard link counts as the same
   file, and an empty file that can't be read is refused too.
-- A save's hidden file counts as a leftover if each of its first eight bytes is the signature's or
-  0, since a power cut can leave it so.
+- If a file with the name of a save's hidden file can't be read, the save fails, after fitting.
 - `claim` is a number like the others, so `01` is a claim.
 - A line of spaces, of commas or of `""` isn't empty, and so is a row.
 - A quote inside an unquoted value is broken quoting, and so is a carriage return outside quotes

@@ -116,9 +116,11 @@ private slot in use. src/model_file.stet gives the format.
 
 A save only replaces an ordinary file that's empty or begins with a model's signature, `risktbl1`,
 even if the rest is damaged. Any other is refused before anything is fitted. So is one that can't be
-read, and the file that `--from` reads, by any path or link. A save that's killed may leave a hidden
-file, `.MODEL.….saving~`, which the next save removes. If anything else has that name, such as
-trips, the save is refused. These checks don't see a file or a link that changes during the run.
+read, and the file that `--from` reads, by any path or link.
+
+A save that's killed may leave a hidden file, `.MODEL.….saving~`. The next save removes that if it's
+empty or begins with the signature, and otherwise leaves it alone. If it's the file that `--from`
+reads, the run is refused. None of these checks sees a file or a link that changes during the run.
 
 **`--predict FILE --model MODEL`** takes no other option. It prints the file's header and rows with
 a last column, `chance`, to six decimal places. The other values are as they came, and are quoted
@@ -195,9 +197,9 @@ These hold for every run that finishes. That a run does finish isn't proved.
   the library call that replaces a file whole or not at all.
 - With `--from` and `--save`, nothing is fitted or saved unless a check has found that they name
   different files.
-- Nothing is saved until the file at that path, and each hidden file that was found beside it, has
-  passed a check of its first bytes. What those checks accept, and finding the hidden files, are
-  only tested. Trips can still be lost if a file or a link is changed after the checks.
+- Nothing is fitted or saved until the file at that path has passed the check of its first bytes.
+  What that check accepts, and sparing a file that has the hidden file's name, are only tested.
+  Trips can still be lost if a file or a link is changed after the checks.
 - A saved model opens, and gives every trip exactly the chance that it gave before, provided that
   its weights and bias are finite. That training leaves them finite is only tested.
 - A saved model is refused if it's cut short or lengthened, or has any one byte changed.

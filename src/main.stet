@@ -5,7 +5,7 @@
 import cli
 import csv
 import io
-import system { unquoted_line }
+import system { Disk, unquoted_line }
 import ./census { max_trips }
 import ./features { SlotCount, max_slots }
 import ./model { Model }
@@ -83,7 +83,7 @@ fn main() -> u8 {
       or (last predict returned priced and printed == priced)
   }
 
-  claim never uses files except [files.read, io.save, io.save_with]
+  claim never uses files except [files.read, io.save, io.save_with, Disk.lock]
   claim never uses files except [files.read, saving.save]
 
   // io.save may write in place, so it's never used on anything that could hold an earlier model.
@@ -174,11 +174,7 @@ fn fit(options: Options) -> Text {
     if options.save is some(model) { saving.is_replaceable(model.path()) returned true }
   }
 
-  claim before saving.save(path, _) {
-    saving.is_replaceable(path) returned true and any saving.hidden_files(beside) returned found {
-      beside == path and every hidden in found { saving.is_leftover(hidden) returned true }
-    }
-  }
+  claim before saving.save(path, _) { saving.is_replaceable(path) returned true }
 
   if options.save is some(model) { check_save(model.path(), options.from?.path()) }
 
@@ -203,25 +199,16 @@ fn fit(options: Options) -> Text {
 }
 
 fn check_save(model_path: Path, trips_path: Path?) {
-  refuse_to_replace(trips_path, model_path)
-  if not saving.is_replaceable(model_path) { fail not_a_model(model_path) }
-  hidden_files = saving.hidden_files(model_path)
-  for at, hidden in hidden_files {
-    invariant every checked in hidden_files[..at] { saving.is_leftover(checked) returned true }
-
-    refuse_to_replace(trips_path, hidden)
-    if not saving.is_leftover(hidden) { fail not_a_model(hidden) }
+  if trips_path is some(trips) {
+    if io.is_same_file(trips, model_path)
+        or saving.hidden_files(model_path).any(hidden => io.is_same_file(trips, hidden)) {
+      fail refusal(model_path, "saving there would replace the trips in {trips.display()}")
+    }
   }
-}
 
-fn refuse_to_replace(trips_path: Path?, written: Path) {
-  if trips_path is some(trips) and io.is_same_file(trips, written) {
-    fail refusal(written, "saving there would replace the trips in {trips.display()}")
+  if not saving.is_replaceable(model_path) {
+    fail refusal(model_path, "it isn't a model, and the save would destroy it")
   }
-}
-
-fn not_a_model(path: Path) -> Refused {
-  refusal(path, "it isn't a model, and the save would destroy it")
 }
 
 fn study_made_up(options: Options, settings: Settings) -> Study {

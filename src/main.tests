@@ -723,6 +723,7 @@ test "sorted training trips and the same ones reversed get the same prices" with
   with_tool(() => {
     write_file("trips.csv", trip_header + training + held_back_rows)
     write_file("five.csv", trip_header + held_back_rows)
+    write_file(hidden_file_of_m, trip_header + held_back_rows)
     expect run_command("--from trips.csv {options}").stdout == """
       Trips           trips  claims
         for training     20       6
@@ -817,24 +818,27 @@ test "a save loses a file only if that's empty or begins as a model does" (
     :that_file => "--from {name}"
   }
 
-  // A power cut can leave any part of a hidden file missing or zeroed.
-  is_torn = place == :its_hidden_file
-    and List
-      .filled_by(min(8, contents.size), at => at)
-      .all(at => [0, "risktbl1"[at]].has(contents[at]))
+  may_go = source != :that_file and (contents.is_empty() or contents.starts_with("risktbl1"))
   with_tool(() => {
     write_file("trips.csv", eleven_trips)
     write_file(name, contents)
     result = run_command("{arguments} --save old/m")
-    if source != :that_file
-        and (contents.is_empty() or contents.starts_with("risktbl1") or is_torn) {
+    expect (read_file_bytes(name) != contents) == may_go
+    if may_go or (place == :its_hidden_file and source != :that_file) {
       expect result.exit_code == 0
       expect model_file.decode(read_file_bytes("old/m") else []).layout.slots >= 8
     } else {
       expect result.exit_code == 1 and result.stdout == "" and result.stderr.contains(name)
-      expect read_file_bytes(name) == contents
       expect place == :the_path or read_file("old/m") is none
     }
+  })
+}
+
+test "two saves at once both spare the trips that have their hidden file's name" with scenarios {
+  with_tool(() => {
+    write_file(hidden_file_of_m, eleven_trips)
+    check_concurrent("{fit_forty} --save m", "{fit_forty} --slots 99 --save m")
+    expect read_file(hidden_file_of_m) == eleven_trips
   })
 }
 

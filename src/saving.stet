@@ -1,12 +1,15 @@
-// Saves a model, and says what that would do to the files that are already there.
+// Saves a model without harming the files that are already there.
 import file_details
 import fnv
 import io
-import system
+import system { Disk }
 import ./model_file { signature }
 
 // The most bytes of a file's name that go into its hidden file's.
 const max_stem = 222
+
+// A save passes over a hidden file that has this byte locked, as another save's would.
+const in_use_at = 1 << 62
 
 // `io.save` would write any path in /dev in place, even one that leads to an ordinary file, such as
 // /dev/fd/3/m. `io.save_with` refuses those, but it also refuses devices and pipes.
@@ -18,35 +21,27 @@ pub fn save(path: Path, bytes: [u8]) {
   if io.stat(path) is some(it) and it.kind is :pipe | :socket | :char_device | :block_device {
     io.save(path, bytes)
   } else {
+    _locked =
+      hidden_files(path).filter(hidden => not is_replaceable(hidden)).map(hidden => spare(hidden))
     io.save_with(path, add => add(bytes))
   }
 }
 
 // Returns false for an ordinary file that has something in it, and doesn't begin as a model does.
+// Fails if it can't be read.
 pub fn is_replaceable(path: Path) -> Bool {
-  start = start_of(path)
-  start.is_empty() or start == signature.bytes
-}
-
-// Whether a hidden file could be what an interrupted save left. A power cut may have cut that
-// short, or left zeros in it.
-pub fn is_leftover(hidden: Path) -> Bool {
-  for at, byte in start_of(hidden) {
-    if byte != signature[at] and byte != 0 { return false }
-  }
-
-  true
-}
-
-// Returns as many of an ordinary file's bytes as a signature has, and none of anything else's.
-fn start_of(path: Path) -> List<u8> {
-  if io.stat(path)?.kind != :file { return [] }
+  if io.stat(path)?.kind != :file { return true }
 
   // Another run's hidden file can go at any moment.
-  file = io.open(path) catch io.Error { reason: :missing, .. } { return [] }
-  var start = List.filled(signature.size, u8(0))
-  start.truncate(file.read_at(0, edit start))
-  start
+  file = io.open(path) catch io.Error { reason: :missing, .. } { return true }
+  file.size() == 0 or file.read_exact(0, signature.size) == signature.bytes
+}
+
+// No save removes this hidden file until the result is dropped.
+fn spare(hidden: Path) -> io.File {
+  file = io.open(hidden)
+  if Disk.lock(file.handle, in_use_at, 1, :shared) is :failed(reason) { fail file.error(reason) }
+  file
 }
 
 // A save writes a hidden file beside the one that `path` leads to, and first removes any file of

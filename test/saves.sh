@@ -23,9 +23,9 @@ ln -s folder/m link
 for hidden in folder/.m.af63e04c8601f358.saving~ folder/.m.af63e04c8601f358-2.saving~; do
   cp trips.csv "$hidden"
   for model in folder/m "$PWD/folder/m" link; do
-    expect_refusal "$hidden" save "$model"
+    save "$model" > /dev/null
     expect_refusal "$hidden" "$PROGRAM" --from "$hidden" --save "$model"
-    cat "$hidden" | expect_refusal "$hidden" "$PROGRAM" --from /dev/stdin --save "$model"
+    cat "$hidden" | "$PROGRAM" --from /dev/stdin --save "$model" > /dev/null
   done
   "$PROGRAM" --from "$hidden" --save folder/other > /dev/null
   cmp trips.csv "$hidden"
@@ -34,8 +34,9 @@ for hidden in folder/.m.af63e04c8601f358.saving~ folder/.m.af63e04c8601f358-2.sa
   head -c 100 folder/other > "$hidden"
   save link > /dev/null
   [ ! -e "$hidden" ]
-  mkdir "$hidden"
+  cp trips.csv "$hidden"
 done
+cmp trips.csv folder/.m.af63e04c8601f358.saving~
 
 # Nor does a link let a save replace them.
 ln -s trips.csv soft
