@@ -39,11 +39,7 @@ pub simd fn Model.fit(take layout: Layout, trips: [Trip], epochs: Size) -> Model
   rate_per_step = first_rate / steps_left
   for _ in 0..epochs {
     var coming = [[u32(0); features_per_trip]; lead]
-    for at in 0..min(lead, trips.size) {
-      invariant every done in 0..at { coming[done] == positions_of(layout, trips[done].conditions) }
-
-      coming[at] = positions_of(layout, trips[at].conditions)
-    }
+    for at in 0..min(lead, trips.size) { coming[at] = positions_of(layout, trips[at].conditions) }
 
     for at, trip in trips {
       invariant every next in at..min(at + lead, trips.size) {

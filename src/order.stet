@@ -38,7 +38,6 @@ pub fn put_in_training_order(edit trips: [Trip]) {
 
     prove keys[rank] == sort_key(by_rank[rank])
     trips[turn] = from_sort_key(keys[rank])
-    proof next_rank(turn, step, keys.size)
     rank = (rank + step) % keys.size
   }
 }
@@ -55,7 +54,6 @@ fn stride(count: Size) -> Int {
     invariant step <= count + 1
     decreases count + 1 - step
 
-    proof neighbors_share_no_factor(count, (count + 1).gcd(count))
     step += 1
   }
 
@@ -88,13 +86,9 @@ pub proof fn any_order_gives_the_same(these: [Trip], those: [Trip]) {
   claim training_order(these) == training_order(those)
 
   (a, b) = (these.map(trip => sort_key(trip)), those.map(trip => sort_key(trip)))
-  permutation_size(these, those)
   permutation_map(these, those, trip => sort_key(trip))
-  prove is_permutation(numbers.sorted_copy(a), numbers.sorted_copy(b))
   permutation_sorted(numbers.sorted_copy(a), numbers.sorted_copy(b), (x, y) => x < y)
   sorting_keys_ranks_trips(these)
   sorting_keys_ranks_trips(those)
-  prove every rank in 0..these.size { ranked(these)[rank] == ranked(those)[rank] } by {
-    prove sort_key(ranked(these)[rank]) == sort_key(ranked(those)[rank])
-  }
+  prove every rank in 0..these.size { ranked(these)[rank] == ranked(those)[rank] }
 }

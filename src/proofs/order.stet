@@ -10,8 +10,6 @@ proof fn sorting_keys_ranks_trips(trips: [Trip]) {
     numbers.sorted_copy(trips.map(trip => sort_key(trip))),
     ranked(trips).map(trip => sort_key(trip)),
   )
-  permutation_map(ranked(trips), trips, trip => sort_key(trip))
-  prove is_permutation(a, b)
   permutation_sorted(a, b, (x, y) => x < y)
 }
 
@@ -30,7 +28,6 @@ proof fn reorders(trips: [Trip], places: [Int]) {
   require every place in places { 0 <= place < trips.size }
   claim is_permutation(places.map(place => trips[place]), trips)
 
-  permutation_map(places, range_list(0, trips.size), place => trips[place])
   prove range_list(0, trips.size).map(place => trips[place]) == trips
 }
 
@@ -90,14 +87,4 @@ proof fn euclid(a: Int, b: Int, k: Int, n: Int, p: Int, q: Int) {
       prove a % a == 0
     }
   }
-}
-
-proof fn next_rank(turn: Int, step: Int, count: Int) {
-  require turn >= 0, step >= 0, count > 0
-  claim (turn * step % count + step) % count == (turn + 1) * step % count
-}
-
-proof fn neighbors_share_no_factor(count: Int, factor: Int) {
-  require count >= 0, factor > 0, count % factor == 0, (count + 1) % factor == 0
-  claim factor == 1
 }
