@@ -60,10 +60,11 @@ feature. So above, 512 private slots take over half of all uses out of the crowd
 
     tmp/risktable --districts 20 --slots 16384 --private-slots 8000 --top 10
 
-On four cores, the default run takes 0.4 s and 35 MB, and 200 million trips take a minute and 1.8
-GB. Each trip is held in 8 bytes, and takes 4 more while the trips are put in order. The second pass counts every feature that occurs, at about 45
-bytes each, though the fitted model doesn't need those counts. Each shared slot takes up to 12
-bytes. Sizes aren't checked against the machine's memory, and running out ends the run.
+On four cores, the default run takes 0.4 s and 37 MB, and 200 million trips take a minute and 2.6
+GB. Each trip is held in 8 bytes, and takes 4 more while the trips are put in order. The second pass
+counts every feature that occurs, at about 45 bytes each, though the fitted model doesn't need those
+counts. Each shared slot takes up to 12 bytes. Sizes aren't checked against the machine's memory,
+and running out ends the run.
 
 ## Your own trips
 
@@ -227,12 +228,14 @@ command, which uses that code, is only tested.
 - The arithmetic of the log loss and the Brier score, and that each model is given its own.
 - That the hash spreads features evenly, and that the made-up trips follow the true odds.
 - That each private slot lowers the number of collisions by exactly one.
-- Reading the options, their defaults, which ones can go together, and the exit codes.
+- Reading the options, their defaults, which ones can go together or be repeated, and the exit
+  codes.
 - That every good file of trips is accepted, and the line and the words for a bad one's first fault.
 - The `--predict` command: that it opens the model that's named, that it stops if that's damaged,
   and that each row comes back once, in order, with its values and its own chance.
 - The arithmetic that turns log odds into a chance, which pricing and balancing share.
 - That the trips' file is recognized by another path, a symbolic link or a hard link.
+- That a save destroys no file but an empty one or a model, for generated contents.
 - That a refused file leaves standard output empty.
 - That a kill, a power cut or a failing disk during a save leaves the earlier model or the new one,
   and that two saves at once leave one whole model.

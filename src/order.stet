@@ -6,6 +6,9 @@ import sorted/numbers
 import ./features { conditions_of, full_feature }
 import ./trips { Trip }
 
+// Each key is far from the last one taken, so it's fetched this many turns early.
+const lead = 32
+
 // Ranks the n trips, and takes numbers 0, s, 2s and so on, modulo n, where s is the stride.
 pub spec fn training_order(trips: [Trip]) -> [Trip] {
   by_rank = ranked(trips)
@@ -37,6 +40,7 @@ pub fn put_in_training_order(edit trips: [Trip]) {
     invariant every done in 0..turn { trips[done] == by_rank[done * step % keys.size] }
 
     prove keys[rank] == sort_key(by_rank[rank])
+    keys.prefetch((rank + lead * step) % keys.size)
     trips[turn] = from_sort_key(keys[rank])
     rank = (rank + step) % keys.size
   }
