@@ -1,7 +1,9 @@
 # Notes
 
 ## Open questions about the spec
-None.
+- **Should a save spare trips whose header begins with `risktbl1`?** We take such a file for a
+  damaged model, as the ticket's rule does, and replace it unless `--from` reads it. That falls
+  short of rule 15, but only for a first column with that name.
 
 ## Rules that must always hold
 1. Each feature uses exactly one weight: its private one if it has one, and otherwise the one in

@@ -200,7 +200,8 @@ These hold for every run that finishes. That a run does finish isn't proved.
   different files.
 - Nothing is fitted or saved until the file at that path has passed the check of its first bytes.
   What that check accepts, and sparing a file that has the hidden file's name, are only tested.
-  Trips can still be lost if a file or a link is changed after the checks.
+  Trips can still be lost if a file or a link is changed after the checks, or if their header begins
+  with the signature and `--from` doesn't read them.
 - A saved model opens, and gives every trip exactly the chance that it gave before, provided that
   its weights and bias are finite. That training leaves them finite is only tested.
 - A saved model is refused if it's cut short or lengthened, or has any one byte changed.
