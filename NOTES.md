@@ -1,38 +1,29 @@
 # Notes
 
-## Open questions about the spec
-- **Should a save spare trips whose header begins with `risktbl1`?** We take such a file for a
-  damaged model, as the ticket's rule does, and replace it unless `--from` reads it. That falls
-  short of rule 15, but only for a first column with that name.
-
 ## Rules that must always hold
-1. Each feature uses exactly one weight: its private one if it has one, and otherwise the one in
-   the slot that it hashes to.
-2. No other feature ever uses a private weight.
-3. Private slots go to colliding features, most frequent first, and ties are always settled the
-   same way. No feature is left sharing while one behind it in line has a private slot.
-4. No private slot is wasted. Each one ends a collision, and none stays empty while a collision
-   remains.
-5. Trips held back for testing never influence the weights or the choice of slots.
-6. The reported errors and collisions are the true ones, and the same options always give the same
+1. Each feature uses exactly one weight: its private one if it has one, which no other feature ever
+   uses, and otherwise the one in the slot that it hashes to.
+2. Private slots go to colliding features, most frequent first, and ties are always settled the
+   same way. Each one ends a collision. No feature is left sharing while a private slot is empty, or
+   is held by a feature behind it in line.
+3. Every epoch learns from each training trip exactly once, and from no other. The weights, the
+   choice of slots and every byte of the saved model depend only on the settings and on which
+   training trips there are, and never on their order or on the held-back trips. Their order changes
+   no byte of the report either.
+4. The reported errors and collisions are the true ones, and the same options always give the same
    report.
-7. A saved model gives a trip exactly the chance that it gave before saving, whatever other trips
-   are asked about.
-8. Given the same training trips and settings, the saved model is the same, byte for byte, whatever
-   trips are held back.
-9. Every trip in a file is used exactly once, as written, or the whole file is refused.
-10. An earlier file is only replaced by a whole model, and the report is only printed after that.
-11. A model that's cut short or lengthened, or has any one byte changed, is refused.
-12. A run that refuses a file, or can't read or write one, prints nothing on standard output.
-13. A balanced model expects as many claims of its training trips as they had, as closely as its
-    bias can be stored, unless they had no claims or nothing but claims.
-14. Balancing changes only the bias, and no weight or slot.
-15. A save never destroys trips, whether or not the run reads them.
-16. The same training trips, in any order, give the same report and the same saved model, byte for
-    byte.
-17. Every epoch learns from each training trip exactly once, and from no held-back trip.
-18. A file whose claims are split lopsidedly between training and testing gets a warning, which
-    changes no report, saved model or exit code.
+5. Balancing changes only the bias. A balanced model expects as many claims of its training trips as
+   they had, as closely as its bias can be stored, unless they had no claims or nothing but claims.
+6. Every trip in a file is used exactly once, as written, or the whole file is refused.
+7. A file whose claims are split lopsidedly between training and testing gets a warning, which
+   changes no report, saved model or exit code.
+8. A save replaces an earlier file only with a whole model, and the report is only printed after
+   that. It never destroys trips, whether or not the run reads them, with one limit: a file that
+   begins with `risktbl1` counts as a model, so trips whose header begins that way are only safe if
+   `--from` reads them.
+9. A saved model gives a trip exactly the chance that it gave before saving, whatever other trips
+   are asked about. One that's cut short or lengthened, or has any one byte changed, is refused.
+10. A run that refuses a file, or can't read or write one, prints nothing on standard output.
 
 ## Other rules
 - A feature that's left alone in its slot no longer collides. It stays there, and the private slot
@@ -59,8 +50,7 @@
 - A column that isn't needed may be repeated, so pricing a file that has a `chance` column gives it
   a second one.
 - A `--save` that would destroy a file is refused before the trips are read, so ahead of any fault
-  in them. So is one that can't be checked, such as a loop of links. A hard link counts as the same
-  file, and an empty file that can't be read is refused too.
+  in them. So is one that can't be checked, such as a loop of links or an unreadable empty file.
 - If a file with the name of a save's hidden file can't be read, the save fails, after fitting.
 - `claim` is a number like the others, so `01` is a claim.
 - A line of spaces, of commas or of `""` isn't empty, and so is a row.
