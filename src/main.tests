@@ -338,6 +338,15 @@ test "it saves the model with private slots, and still prints the report" with s
   })
 }
 
+test "a model of over a megabyte is saved whole" with scenarios {
+  trips = World { seed: 1, districts: 1000 }.make_trips(50)
+  found = Study.run(none, trips, 40, Settings { slots: 300_000, private_slots: 512, epochs: 2 })
+  with_tool(() => {
+    saved = saved_by("--trips 40 --test-trips 10 --slots 300000")
+    expect saved.size > 1_200_000 and saved == model_file.encode(found.learned.refined)
+  })
+}
+
 test "the same training trips give the same file, whatever is held back" (
   seed: u64,
   others: List<Trip>,

@@ -14,18 +14,27 @@ const in_use_at = 1 << 62
 // `io.save` would write any path in /dev in place, even one that leads to an ordinary file, such as
 // /dev/fd/3/m. `io.save_with` refuses those, but it also refuses devices and pipes.
 pub fn save(path: Path, bytes: [u8]) {
-  claim if succeeds { io.save returned _ or io.save_with returned _ }
+  // Either way, these very bytes are handed over, once, to be written to this path.
+  claim if succeeds {
+    io.save returned _ or (io.save_with returned _ and hand_over returned _)
+  }
+
   claim before io.save(written, contents, _) { written == path and contents == bytes }
   claim before io.save_with(written, _, _) { written == path }
+  claim before hand_over(contents, _) { contents == bytes and hand_over never called }
 
   if io.stat(path) is some(it) and it.kind is :pipe | :socket | :char_device | :block_device {
     io.save(path, bytes)
   } else {
     _locked =
       hidden_files(path).filter(hidden => not is_replaceable(hidden)).map(hidden => spare(hidden))
-    io.save_with(path, add => add(bytes))
+    io.save_with(path, add => hand_over(bytes, add))
   }
 }
+
+// A claim can see the arguments of a named function, but not those of `add`. So keep this to the
+// one call, which is only tested.
+fn hand_over(bytes: [u8], add: fn([u8]) fails io.Error) { add(bytes) }
 
 // Returns false for an ordinary file that has something in it, and doesn't begin as a model does.
 // Fails if it can't be read.

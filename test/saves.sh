@@ -19,6 +19,12 @@ printf 'district,hour,weather,road,claim\n7,12,clear,street,0\n7,8,fog,dirt,1\n'
 mkdir folder
 ln -s folder/m link
 
+# A model of 80 MB opens, and a file gets the same bytes as a pipe.
+save large --slots 20000000 > /dev/null
+"$PROGRAM" --predict trips.csv --model large > /dev/null
+save /dev/stderr --slots 20000000 2>&1 > /dev/null | cmp - large
+rm large
+
 # Trips are safe under the name of a save's hidden file. The second is used if the first is taken.
 for hidden in folder/.m.af63e04c8601f358.saving~ folder/.m.af63e04c8601f358-2.saving~; do
   cp trips.csv "$hidden"
