@@ -5,12 +5,13 @@
 import cli
 import csv
 import io
-import system { Disk, unquoted_line }
+import system { unquoted_line }
 import ./census { max_trips }
 import ./features { SlotCount, max_slots }
 import ./model { Model }
 import ./model_file
 import ./order { any_order_gives_the_same }
+import ./refusal { Refused, refusal }
 import ./report
 import ./saving
 import ./split
@@ -71,29 +72,17 @@ data Options {
 
 Options is cli.Cli
 
-// A file whose contents can't be used.
-data Refused { message: Text }
-
 fn main() -> u8 {
   claim before fit(used) { last cli.read<Options>(_, _, _, _, _) returned used }
 
-  // Nothing is printed until all the work has succeeded, and no file is written but by a save.
+  // Nothing is printed until all the work has succeeded.
   claim before io.write_stdout(printed) {
     (last fit returned shown and printed == shown)
       or (last predict returned priced and printed == priced)
   }
 
-  claim never uses files except [files.read, io.save, io.save_with, Disk.lock]
+  // No file is written but by `saving.save`, whose own claims say how.
   claim never uses files except [files.read, saving.save]
-
-  // io.save may write in place, so it's never used on anything that could hold an earlier model.
-  claim before io.save(path, _, _) {
-    any io.stat(seen) returned found {
-      seen == path
-        and found is some(it)
-        and it.kind is :pipe | :socket | :char_device | :block_device
-    }
-  }
 
   options = cli.read<Options>("risktable", reject_repeats: true) catch e { return cli.report(e) }
   text = {
@@ -154,29 +143,15 @@ fn fit(options: Options) -> Text {
     options.save is some(file)
       and path == file.path()
       and last Study.run returned found
-      and last model_file.encode(found.learned.refined) returned bytes
-      and saved == bytes
+      and identical(saved, found.learned.refined)
   }
 
-  // Nothing is saved over the trips, and a run that asks for that fits nothing.
-  claim before saving.save(path, _) {
-    if options.from is some(file) { io.is_same_file(file.path(), path) returned false }
-  }
-
+  // Nothing is fitted, and so nothing is saved, until that path has passed its checks.
   claim before Study.run(_, _, _, _) {
-    if (options.from, options.save) is (some(trips), some(model)) {
-      io.is_same_file(trips.path(), model.path()) returned false
-    }
+    if options.save is some(file) { saving.was_checked(file.path(), options.from?.path()) }
   }
 
-  // Nor is any other file lost, unless it's empty or a model.
-  claim before Study.run(_, _, _, _) {
-    if options.save is some(model) { saving.is_replaceable(model.path()) returned true }
-  }
-
-  claim before saving.save(path, _) { saving.is_replaceable(path) returned true }
-
-  if options.save is some(model) { check_save(model.path(), options.from?.path()) }
+  if options.save is some(model) { saving.check(model.path(), options.from?.path()) }
 
   settings = Settings {
     slots: options.slots else default_slots,
@@ -191,24 +166,9 @@ fn fit(options: Options) -> Text {
     study_made_up(options, settings)
   }
 
-  if options.save is some(file) {
-    saving.save(file.path(), model_file.encode(found.learned.refined))
-  }
+  if options.save is some(file) { saving.save(file.path(), found.learned.refined) }
 
   report.render(found, options.top else default_top)
-}
-
-fn check_save(model_path: Path, trips_path: Path?) {
-  if trips_path is some(trips) {
-    if io.is_same_file(trips, model_path)
-        or saving.hidden_files(model_path).any(hidden => io.is_same_file(trips, hidden)) {
-      fail refusal(model_path, "saving there would replace the trips in {trips.display()}")
-    }
-  }
-
-  if not saving.is_replaceable(model_path) {
-    fail refusal(model_path, "it isn't a model, and the save would destroy it")
-  }
 }
 
 fn study_made_up(options: Options, settings: Settings) -> Study {
@@ -274,8 +234,6 @@ fn load_model(path: Path) -> Model {
   saved = io.read(path)
   model_file.decode(saved) catch damage { fail refusal(path, damage.message) }
 }
-
-fn refusal(path: Path, reason: Str) -> Refused { Refused { message: "{path.display()}: {reason}" } }
 
 // Whichever trips are held back, and wherever they came from, the same bytes are saved.
 pub proof fn held_back_trips_change_no_byte(
