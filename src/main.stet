@@ -10,7 +10,6 @@ import ./census { max_trips }
 import ./features { SlotCount, max_slots }
 import ./model { Model }
 import ./model_file
-import ./order { any_order_gives_the_same }
 import ./refusal { Refused, refusal }
 import ./report
 import ./saving
@@ -233,44 +232,4 @@ fn predict(trips_path: Path, model_path: Path) -> Text {
 fn load_model(path: Path) -> Model {
   saved = io.read(path)
   model_file.decode(saved) catch damage { fail refusal(path, damage.message) }
-}
-
-// Whichever trips are held back, and wherever they came from, the same bytes are saved.
-pub proof fn held_back_trips_change_no_byte(
-  this_world: World?,
-  these: [Trip],
-  that_world: World?,
-  those: [Trip],
-  training_count: Size,
-  settings: Settings,
-) {
-  require training_count < these.size, training_count < those.size, training_count <= max_trips
-  require these[..training_count] == those[..training_count]
-  claim if Study.run(this_world, these, training_count, settings) returns one {
-    if Study.run(that_world, those, training_count, settings) returns other {
-      model_file.encode(one.learned.refined) == model_file.encode(other.learned.refined)
-    }
-  }
-}
-
-// In whatever order the training trips come, the same report is printed and the same bytes saved.
-pub proof fn training_order_changes_no_byte(
-  world: World?,
-  these: [Trip],
-  those: [Trip],
-  training_count: Size,
-  settings: Settings,
-  top: Size,
-) {
-  require training_count < these.size, training_count < those.size, training_count <= max_trips
-  require is_permutation(these[..training_count], those[..training_count])
-  require these[training_count..] == those[training_count..]
-  claim if Study.run(world, these, training_count, settings) returns one {
-    if Study.run(world, those, training_count, settings) returns other {
-      report.render(one, top) == report.render(other, top)
-        and model_file.encode(one.learned.refined) == model_file.encode(other.learned.refined)
-    }
-  }
-
-  any_order_gives_the_same(these[..training_count], those[..training_count])
 }

@@ -4,8 +4,10 @@ import ./census { Counted, is_census_of, is_ranked, max_trips, rank_features, tr
 import ./features { Feature, SlotCount, slot_of }
 import ./layout { Layout }
 import ./model { Model, average_log_odds }
-import ./order { put_in_training_order, training_order }
+import ./model_file
+import ./order { any_order_gives_the_same, put_in_training_order, training_order }
 import ./promotion { choose_private }
+import ./report
 import ./score { Score }
 import ./trips { Trip }
 import ./world { World }
@@ -54,23 +56,6 @@ fn measure_errors(learned: Learned, world: World?, held_back: [Trip]) -> Errors 
     hashed: Score.of(held_back, conditions => learned.hashed.log_odds(conditions)),
     refined: Score.of(held_back, conditions => learned.refined.log_odds(conditions)),
     truth: world.map(known => Score.of(held_back, conditions => known.log_odds(conditions))),
-  }
-}
-
-// Whichever trips are held back, and however many, exactly the same things are learned.
-pub proof fn held_back_trips_teach_nothing(
-  world: World?,
-  these: [Trip],
-  those: [Trip],
-  training_count: Size,
-  settings: Settings,
-) {
-  require training_count < these.size, training_count < those.size, training_count <= max_trips
-  require these[..training_count] == those[..training_count]
-  claim if Study.run(world, these, training_count, settings) returns one {
-    if Study.run(world, those, training_count, settings) returns other {
-      identical(one.learned, other.learned)
-    }
   }
 }
 
@@ -155,4 +140,46 @@ spec fn is_tally_of(found: Tally, trips: [Trip]) -> Bool {
 
 fn tally(trips: [Trip]) -> Tally {
   Tally { trips: trips.size, claims: trips.count(trip => trip.had_claim) }
+}
+
+// Whichever trips are held back, however many and wherever they came from, the same things are
+// learned and the same bytes saved.
+pub proof fn held_back_trips_teach_nothing(
+  this_world: World?,
+  these: [Trip],
+  that_world: World?,
+  those: [Trip],
+  training_count: Size,
+  settings: Settings,
+) {
+  require training_count < these.size, training_count < those.size, training_count <= max_trips
+  require these[..training_count] == those[..training_count]
+  claim if Study.run(this_world, these, training_count, settings) returns one {
+    if Study.run(that_world, those, training_count, settings) returns other {
+      identical(one.learned, other.learned)
+        and model_file.encode(one.learned.refined) == model_file.encode(other.learned.refined)
+    }
+  }
+}
+
+// In whatever order the training trips come, the same report is printed and the same bytes saved.
+pub proof fn training_order_changes_no_byte(
+  world: World?,
+  these: [Trip],
+  those: [Trip],
+  training_count: Size,
+  settings: Settings,
+  top: Size,
+) {
+  require training_count < these.size, training_count < those.size, training_count <= max_trips
+  require is_permutation(these[..training_count], those[..training_count])
+  require these[training_count..] == those[training_count..]
+  claim if Study.run(world, these, training_count, settings) returns one {
+    if Study.run(world, those, training_count, settings) returns other {
+      report.render(one, top) == report.render(other, top)
+        and model_file.encode(one.learned.refined) == model_file.encode(other.learned.refined)
+    }
+  }
+
+  any_order_gives_the_same(these[..training_count], those[..training_count])
 }
