@@ -184,28 +184,14 @@ fn study_made_up(options: Options, settings: Settings) -> Study {
 fn study_file(path: Path, test_trips: TripCount?, settings: Settings) -> Study {
   // There's one warning if the split is lopsided, and otherwise none.
   claim if succeeds {
-    warn.calls.size == Int(split.is_lopsided(result.training, result.held_back))
+    split.warn.calls.size == Int(split.is_lopsided(result.training, result.held_back))
   }
 
   trips = load_trips(path)
-  held_back: Int = test_trips else trips.size.ceil_div(5)
-  training_count = trips.size - held_back
-  if training_count < 1 {
-    has = trips.size.with_noun("trip", "trips")
-    fail refusal(path, "it has {has}, so holding back {held_back} leaves none for training")
-  }
-
-  if training_count > max_trips { fail refusal(path, "it has over {max_trips} training trips") }
+  training_count = split.count_training(path, trips.size, test_trips)
   found = Study.run(none, trips, training_count, settings)
-  if split.is_lopsided(found.training, found.held_back) {
-    warn(path, split.describe(found.training, found.held_back))
-  }
-
+  split.warn_if_lopsided(path, found.training, found.held_back)
   found
-}
-
-fn warn(path: Path, reason: Str) {
-  Log.line("risktable: warning: {unquoted_line("{path.display()}: {reason}")}")
 }
 
 fn load_trips(path: Path) -> List<Trip> {

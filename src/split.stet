@@ -1,6 +1,28 @@
-// Notices when the training and held-back trips have very different shares of a file's claims.
+// Splits a file's trips between training and testing, and warns if the two parts have very
+// different shares of its claims.
+import system { unquoted_line }
+import ./census { max_trips }
+import ./refusal { refusal }
 import ./report { percent }
 import ./study { Tally }
+
+// Returns how many trips come before the held-back ones, which are the last `test_trips`, or else
+// the last fifth.
+pub fn count_training(path: Path, trips: Size, test_trips: Size?) -> Size {
+  held_back: Int = test_trips else trips.ceil_div(5)
+  training = trips - held_back
+  if training < 1 {
+    has = trips.with_noun("trip", "trips")
+    fail refusal(path, "it has {has}, so holding back {held_back} leaves none for training")
+  }
+
+  if training > max_trips { fail refusal(path, "it has over {max_trips} training trips") }
+  training
+}
+
+pub fn warn_if_lopsided(path: Path, training: Tally, held_back: Tally) {
+  if is_lopsided(training, held_back) { warn(path, training, held_back) }
+}
 
 pub fn is_lopsided(training: Tally, held_back: Tally) -> Bool {
   require 0 <= training.claims <= training.trips, 0 <= held_back.claims <= held_back.trips
@@ -31,8 +53,10 @@ spec fn is_far_off(part: Tally, other: Tally) -> Bool {
   4 * off > share_times_trips and off > 30 * trips
 }
 
-pub fn describe(training: Tally, held_back: Tally) -> Text {
-  "the claim rate is {rate(training)} in the training trips, but {rate(held_back)} in those held back"
+fn warn(path: Path, training: Tally, held_back: Tally) {
+  message = "{path.display()}: the claim rate is {rate(training)} in the training trips, "
+    + "but {rate(held_back)} in those held back"
+  Log.line("risktable: warning: {unquoted_line(message)}")
 }
 
 // The counts tell apart rates that are too small for two places.
