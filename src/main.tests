@@ -5,7 +5,11 @@ import server/scenarios {
   CommandResult, check_all_or_nothing, check_concurrent, main_host, read_file, read_file_bytes,
   remove_file, run_command, write_file,
 }
+import ./model_file
 import ./plain_report { Request, expected_lines }
+import ./study { Settings, Study }
+import ./trips { District, Trip }
+import ./world { World }
 
 fn with_tool(scene: fn()) { scenarios.run(main, autostart: false, scene) }
 
@@ -143,7 +147,7 @@ test "any small report agrees with the plain version" (
   seed: u64,
   extra_trips: Few,
   extra_test_trips: Few,
-  districts: DistrictCount,
+  districts: District,
   extra_slots: u8,
   private_slots: u8,
   extra_epochs: Few,
