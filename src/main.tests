@@ -5,46 +5,22 @@ import server/scenarios {
   CommandResult, check_all_or_nothing, check_concurrent, main_host, read_file, read_file_bytes,
   remove_file, run_command, write_file,
 }
+import ./command { refused, row, saved_by, with_tool }
 import ./model_file
 import ./plain_report { Request, expected_lines }
+import ./samples {
+  Few, bad_trips, eleven_trips, eleven_trips_report, file_of, fit_eleven, fit_forty, fit_sorted,
+  five_rows, forty_trips_report, hidden_file_of_m, sorted_report, sorted_trips, trip_header,
+}
 import ./study { Settings, Study }
 import ./trips { District, Trip }
 import ./world { World }
-
-fn with_tool(scene: fn()) { scenarios.run(main, autostart: false, scene) }
-
-// Returns the words that follow a label in the report.
-fn row(report: Str, label: Str) -> List<Text> {
-  line = report.lines().first_where(it => it.trim().starts_with(label)) else panic("no {label}")
-  line.trim().trim_prefix(label).words().map(word => "{word}")
-}
 
 test "it trains and tests on as many trips as it's asked to" with scenarios {
   with_tool(() => {
     report = run_command("--trips 1200 --test-trips 70").stdout
     expect row(report, "for training")[0] == "1,200"
     expect row(report, "held back")[0] == "70"
-  })
-}
-
-test "a number that's out of range is refused" with scenarios {
-  arguments = each(
-    "--trips 0",
-    "--trips 4294967296",
-    "--test-trips 0",
-    "--districts 0",
-    "--districts 1048576",
-    "--slots 0",
-    "--slots 2147483649",
-    "--private-slots -1",
-    "--epochs 0",
-    "--top -1",
-    "--seed -1",
-  )
-  with_tool(() => {
-    result = run_command(arguments)
-    expect result.exit_code == 2 and result.stdout == ""
-    expect result.stderr.contains(arguments.cut(' ').0)
   })
 }
 
@@ -141,8 +117,6 @@ test "long lists and counts in the thousands agree with the plain version" with 
   }))
 }
 
-type Few = Int where 0 <= it <= 24
-
 test "any small report agrees with the plain version" (
   seed: u64,
   extra_trips: Few,
@@ -167,73 +141,11 @@ test "any small report agrees with the plain version" (
   }))
 }
 
-const eleven_trips = """
-  trip,claim,road,weather,hour,district
-  A1,0,street,clear,12,7
-  A2,1,cobbles,storm,19,7
-  A3,0,street,clear,07,31
-  A4,0,avenue,clear,12,7
-  A5,0,street,drizzle,19,31
-  A6,1,highway,fog,0,1048575
-  A7,0,street,clear,12,7
-  A8,0,dirt,clear,23,7
-  A9,1,cobbles,storm,19,31
-  A10,0,street,clear,12,7
-  A11,0,avenue,fog,3,500
-
-  """
-
-const eleven_trips_report = """
-  Trips           trips  claims
-    for training      8       2
-    held back         3       1
-
-  Error on held-back trips  log loss  Brier score
-    average claim rate      0.639108     0.223333
-    shared slots only       0.763352     0.269616
-    with private slots      0.711862     0.260401
-
-  Collisions among 87 features   before   after
-    shared slots                      8       8
-    private slots                     0       3
-    collisions                       79      76
-    slots with a collision            8       8
-    features that collide            87      84
-    their share of all uses     100.00%  88.33%
-
-  Most frequent with a private slot  trips   weight
-    clear                                5  -0.1282
-    district 7                           5  -0.0423
-    street                               4  -0.0927
-
-  Most frequent that still collide  trips  slot  shared with
-    district 7, clear                   4     7            7
-    clear, street                       3     2           10
-    12h                                 3     2           10
-
-  """
-
-const fit_eleven = "--from trips.csv --slots 8 --private-slots 3 --epochs 26 --top 3"
-
-fn refused(message: Str) -> CommandResult {
-  CommandResult { exit_code: 1, stderr: "risktable: {message}\n" }
-}
-
 test "it fits a file's trips, and holds back the last fifth" with scenarios {
   with_tool(() => {
     write_file("trips.csv", eleven_trips)
     expect run_command(fit_eleven) == CommandResult { stdout: eleven_trips_report }
   })
-}
-
-fn file_of(trips: [Trip]) -> Text {
-  var text = "district,hour,weather,road,claim\n"
-  for trip in trips {
-    it = trip.conditions
-    text.add("{it.district},{it.hour},{it.weather.name},{it.road.name},{Int(trip.had_claim)}\n")
-  }
-
-  text
 }
 
 test "a file gets the report that the same trips would if they were made up" (
@@ -275,8 +187,6 @@ test "a file is refused if no trip is left for training" with scenarios {
   })
 }
 
-const bad_trips = "district,hour,weather,road,claim\n7,12,clear,street,0\n\n7,19,storm,dirt,1\n7,24,clear,street,0\n"
-
 test "a file that's bad or missing is named" with scenarios {
   with_tool(() => {
     write_file("bad.csv", bad_trips)
@@ -284,50 +194,6 @@ test "a file that's bad or missing is named" with scenarios {
       == refused("bad.csv: line 5: hour has to be a number from 0 to 23")
     expect run_command("--from lost.csv") == refused("lost.csv: no such file or folder")
   })
-}
-
-test "--from refuses the options for making up trips, even at their defaults" with scenarios {
-  option = each("--trips 1000000", "--districts 1000", "--seed 1")
-  with_tool(() => {
-    write_file("trips.csv", eleven_trips)
-    result = run_command("--from trips.csv {option}")
-    expect result.exit_code == 2 and result.stdout == ""
-    expect result.stderr.contains("--from can't be used with {option.cut(' ').0}")
-  })
-}
-
-const fit_forty = "--trips 40 --test-trips 10 --districts 7 --slots 16 --private-slots 4 --top 1"
-
-const forty_trips_report = """
-  Trips           trips  claims
-    for training     40       2
-    held back        10       0
-
-  Error on held-back trips  log loss  Brier score
-    average claim rate      0.074108     0.005102
-    shared slots only       0.066837     0.004181
-    with private slots      0.067073     0.004210
-    true odds               0.036232     0.001480
-
-  Collisions among 367 features   before   after
-    shared slots                      16      16
-    private slots                      0       4
-    collisions                       351     347
-    slots with a collision            16      16
-    features that collide            367     363
-    their share of all uses      100.00%  89.83%
-
-  Most frequent with a private slot  trips   weight
-    clear                               19  -0.0016
-
-  Most frequent that still collide  trips  slot  shared with
-    district 1, clear                  10     5           22
-
-  """
-
-fn saved_by(arguments: Str) -> List<u8> {
-  expect run_command("{arguments} --save m").exit_code == 0
-  read_file_bytes("m") else panic("nothing was saved")
 }
 
 test "it saves the model with private slots, and still prints the report" with scenarios {
@@ -473,82 +339,6 @@ test "if either file is refused, it's named and nothing is priced" with scenario
     expect run_command("--predict {trips} --model {model}") == refused(message)
   })
 }
-
-test "--predict and --model need each other" with scenarios {
-  arguments = each("--predict a", "--model m", "--model m --from a")
-  with_tool(() => {
-    result = run_command(arguments)
-    expect result.exit_code == 2 and result.stdout == ""
-    expect result.stderr.contains("--predict") and result.stderr.contains("--model")
-  })
-}
-
-test "--predict refuses any other option, even at its default" with scenarios {
-  option = each(
-    "--from a",
-    "--trips 1000000",
-    "--test-trips 250000",
-    "--districts 1000",
-    "--slots 2048",
-    "--private-slots 512",
-    "--epochs 2",
-    "--balance",
-    "--top 5",
-    "--seed 1",
-    "--save b",
-  )
-  with_tool(() => {
-    result = run_command("--predict a --model m {option}")
-    expect result.exit_code == 2 and result.stdout == ""
-    expect result.stderr.contains("--predict can't be used with {option.cut(' ').0}")
-  })
-}
-
-const trip_header = "district,hour,weather,road,claim\n"
-
-const five_rows = """
-  7,12,clear,street,0
-  7,8,drizzle,avenue,0
-  31,12,clear,street,0
-  31,19,storm,dirt,1
-  500,19,fog,cobbles,1
-
-  """
-
-// The training trips are four of each of those rows, and one more of each is held back.
-fn sorted_trips() -> Text {
-  trip_header + five_rows.lines().map(line => "{line}\n".repeat(4)).join("") + five_rows
-}
-
-const fit_sorted = "--from sorted.csv --slots 8 --private-slots 2 --epochs 8 --top 2"
-
-const sorted_report = """
-  Trips           trips  claims
-    for training     20       8
-    held back         5       2
-
-  Error on held-back trips  log loss  Brier score
-    average claim rate      0.673183     0.240083
-    shared slots only       0.445978     0.136352
-    with private slots      0.388479     0.107855
-
-  Collisions among 65 features   before   after
-    shared slots                      8       8
-    private slots                     0       2
-    collisions                       57      55
-    slots with a collision            8       8
-    features that collide            65      63
-    their share of all uses     100.00%  94.67%
-
-  Most frequent with a private slot  trips   weight
-    street                               8  -0.1211
-    clear                                8  -0.1211
-
-  Most frequent that still collide  trips  slot  shared with
-    clear, street                       8     2           11
-    12h                                 8     2           11
-
-  """
 
 test "--save refuses the file that --from reads, which can still be fitted" with scenarios {
   path = each("sorted.csv", "./sorted.csv", "/here/sorted.csv", "old/../sorted.csv")
@@ -704,14 +494,6 @@ test "--balance changes only the bias and the checksum of a saved model" with sc
   })
 }
 
-test "--balance takes no value" with scenarios {
-  option = each("--balance=true", "--balance=false", "--balance 1")
-  with_tool(() => {
-    result = run_command("{fit_forty} {option}")
-    expect result.exit_code == 2 and result.stdout == ""
-  })
-}
-
 const held_back_rows = """
   7,12,clear,street,0
   7,8,fog,avenue,0
@@ -796,8 +578,6 @@ test "the training trips give the same report and model in any order" (
   })
 }
 
-const hidden_file_of_m = ".m.af63e04c8601f358.saving~"
-
 test "a save that would destroy trips is refused" with scenarios {
   (name, arguments) = each(
     ("t.csv", "--trips 40 --test-trips 10 --save t.csv"),
@@ -852,36 +632,6 @@ test "two saves at once both spare the trips that have their hidden file's name"
     write_file(hidden_file_of_m, eleven_trips)
     check_concurrent("{fit_forty} --save m", "{fit_forty} --slots 99 --save m")
     expect read_file(hidden_file_of_m) == eleven_trips
-  })
-}
-
-test "an option that's given two values is refused, even if they're equal" with scenarios {
-  (option, value) = each(
-    ("--from", "a.csv"),
-    ("--trips", "3"),
-    ("--test-trips", "3"),
-    ("--districts", "3"),
-    ("--slots", "3"),
-    ("--private-slots", "3"),
-    ("--epochs", "3"),
-    ("--top", "3"),
-    ("--seed", "3"),
-    ("--save", "m"),
-    ("--predict", "a.csv"),
-    ("--model", "m"),
-  )
-  again = each(" {value}", "={value}", " 5")
-  with_tool(() => {
-    expect run_command("{option} {value} {option}{again}") == CommandResult {
-      exit_code: 2,
-      stderr: "risktable: {option} was given twice (see --help)\n",
-    }
-  })
-}
-
-test "--balance has no value, so it may be repeated" with scenarios {
-  with_tool(() => {
-    expect saved_by("{fit_forty} --balance --balance") == saved_by("{fit_forty} --balance")
   })
 }
 
