@@ -1,17 +1,7 @@
 #!/bin/sh
 # Runs the built program, $PROGRAM, on a file of ten million trips. It runs in an empty folder.
 set -eu
-
-# Runs the program, which has to exit with 1, print nothing, and give this message.
-expect_refusal() {
-  message=$1
-  shift
-  code=0
-  "$PROGRAM" "$@" > output 2> errors || code=$?
-  [ "$code" = 1 ]
-  [ ! -s output ]
-  grep -qF "$message" errors
-}
+. "$(dirname "$0")/helpers.sh"
 
 # Every 20th trip has a claim, and so does every 3rd in a storm. awk is slow, so it makes a tenth of
 # the trips, and they're repeated.
@@ -63,17 +53,6 @@ if [ -w /dev/full ]; then
   [ "$code" = 1 ]
   grep -q 'the output was lost' errors
 fi
-
-# No path or link lets a save replace the trips.
-ln -s few.csv soft
-ln few.csv hard
-ln -s . here
-for name in few.csv "$PWD/few.csv" soft hard here/soft /dev/stdin; do
-  expect_refusal "$name: saving there would replace" --from few.csv --save "$name" < few.csv
-  expect_refusal "would replace the trips in $name" --from "$name" --save few.csv < few.csv
-done
-cat few.csv | expect_refusal few.csv --from /dev/stdin --save few.csv
-head -n 100 trips.csv | cmp - few.csv
 
 # A fault in the very last line still leaves no output, and the earlier model.
 echo 'last,7,24,clear,street,0' >> trips.csv

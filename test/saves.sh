@@ -1,23 +1,12 @@
 #!/bin/sh
 # Tries what a save by the built program, $PROGRAM, does to real files. It runs in an empty folder.
 set -eu
+. "$(dirname "$0")/helpers.sh"
 
-save() { "$PROGRAM" --trips 40 --test-trips 10 --save "$@"; }
-
-# Runs this command, which has to exit with 1, print nothing, and name this file.
-expect_refusal() {
-  named=$1
-  shift
-  code=0
-  "$@" > output 2> errors || code=$?
-  [ "$code" = 1 ]
-  [ ! -s output ]
-  grep -qF -- "$named" errors
-}
+fit_forty='--trips 40 --test-trips 10'
+save() { "$PROGRAM" $fit_forty --save "$@"; }
 
 printf 'district,hour,weather,road,claim\n7,12,clear,street,0\n7,8,fog,dirt,1\n' > trips.csv
-mkdir folder
-ln -s folder/m link
 
 # A model of 80 MB opens, and a file gets the same bytes as a pipe.
 save large --slots 20000000 > /dev/null
@@ -25,12 +14,27 @@ save large --slots 20000000 > /dev/null
 save /dev/stderr --slots 20000000 2>&1 > /dev/null | cmp - large
 rm large
 
+# No path or link lets a save replace the trips.
+cp trips.csv original.csv
+ln -s trips.csv soft
+ln trips.csv hard
+ln -s . here
+for name in trips.csv "$PWD/trips.csv" soft hard here/soft /dev/stdin; do
+  expect_refusal "$name: saving there would replace" --from trips.csv --save "$name" < trips.csv
+  expect_refusal "would replace the trips in $name" --from "$name" --save trips.csv < trips.csv
+done
+cat trips.csv | expect_refusal trips.csv --from /dev/stdin --save trips.csv
+expect_refusal soft $fit_forty --save soft
+cmp trips.csv original.csv
+
 # Trips are safe under the name of a save's hidden file. The second is used if the first is taken.
+mkdir folder
+ln -s folder/m link
 for hidden in folder/.m.af63e04c8601f358.saving~ folder/.m.af63e04c8601f358-2.saving~; do
   cp trips.csv "$hidden"
   for model in folder/m "$PWD/folder/m" link; do
     save "$model" > /dev/null
-    expect_refusal "$hidden" "$PROGRAM" --from "$hidden" --save "$model"
+    expect_refusal "$hidden" --from "$hidden" --save "$model"
     cat "$hidden" | "$PROGRAM" --from /dev/stdin --save "$model" > /dev/null
   done
   "$PROGRAM" --from "$hidden" --save folder/other > /dev/null
@@ -44,17 +48,12 @@ for hidden in folder/.m.af63e04c8601f358.saving~ folder/.m.af63e04c8601f358-2.sa
 done
 cmp trips.csv folder/.m.af63e04c8601f358.saving~
 
-# Nor does a link let a save replace them.
-ln -s trips.csv soft
-expect_refusal soft save soft
-[ "$(wc -l < trips.csv)" -eq 3 ]
-
 # A save that fails partway leaves the earlier model, whatever it's called.
-cramped() (ulimit -f 4 && save "$@")
+with_small_files() (ulimit -f 4; "$@")
 save m --seed 2 > /dev/null
 cp m earlier
 for name in m /dev/fd/3/m //dev/./fd/3/m /dev/fd/4 /dev/stdin; do
-  expect_refusal "${name#*/./}" cramped "$name" 3< . 4>> m < m
+  with_small_files expect_refusal "${name#*/./}" $fit_forty --save "$name" 3< . 4>> m < m
   cmp m earlier
 done
 
@@ -65,6 +64,6 @@ if [ -w /dev/shm ]; then
   shared=$(mktemp /dev/shm/risktable.XXXXXX)
   trap 'rm -f "$shared"' EXIT
   save "$shared" --seed 2 > /dev/null
-  expect_refusal "$shared" cramped "$shared"
+  with_small_files expect_refusal "$shared" $fit_forty --save "$shared"
   cmp "$shared" earlier
 fi
