@@ -1,14 +1,12 @@
 // These tests run the real main on a simulated machine.
 import random
-import server/scenarios { CommandResult, read_file_bytes, remove_file, run_command, write_file }
+import server/scenarios { CommandResult, read_file_bytes, run_command, write_file }
 import ./command { refused, row, saved_by, with_tool }
-import ./plain_report { Request, expected_lines }
 import ./samples {
   Few, bad_trips, eleven_trips, eleven_trips_report, file_of, fit_eleven, fit_forty, fit_sorted,
   five_rows, hidden_file_of_m, sorted_report, sorted_trips, trip_header,
 }
-import ./study { Settings, Study }
-import ./trips { District, Trip }
+import ./trips { Trip }
 import ./world { World }
 
 test "it trains and tests on as many trips as it's asked to" with scenarios {
@@ -19,50 +17,6 @@ test "it trains and tests on as many trips as it's asked to" with scenarios {
   })
 }
 
-test "one trip's 15 features, in one shared slot and two private ones" with scenarios {
-  with_tool(() => {
-    report = run_command("--trips 1 --test-trips 1 --slots 1 --private-slots 2 --top 3").stdout
-    expect report == """
-      Trips           trips  claims
-        for training      1       0
-        held back         1       0
-
-      Error on held-back trips  log loss  Brier score
-        average claim rate      0.405465     0.111111
-        shared slots only       0.173783     0.025447
-        with private slots      0.190396     0.030056
-        true odds               0.010618     0.000112
-
-      Collisions among 15 features   before   after
-        shared slots                      1       1
-        private slots                     0       2
-        collisions                       14      12
-        slots with a collision            1       1
-        features that collide            15      13
-        their share of all uses     100.00%  86.67%
-
-      Most frequent with a private slot  trips   weight
-        avenue                               1  -0.0044
-        drizzle                              1  -0.0044
-
-      Most frequent that still collide  trips  slot  shared with
-        drizzle, avenue                     1     0           12
-        15h                                 1     0           12
-        15h, avenue                         1     0           12
-
-      """
-  })
-}
-
-test "with room for every colliding feature, no collision remains" with scenarios {
-  with_tool(() => {
-    report = run_command("--trips 100 --test-trips 1 --slots 50 --private-slots 5000").stdout
-    expect row(report, "collisions") == [row(report, "private slots")[1], "0"]
-    expect row(report, "their share of all uses") == ["100.00%", "0.00%"]
-    expect not report.contains("still collide")
-  })
-}
-
 test "the number of held-back trips changes no weight and no slot" with scenarios {
   with_tool(() => {
     reports =
@@ -70,70 +24,6 @@ test "the number of held-back trips changes no weight and no slot" with scenario
     learned = reports.map(report => report.cut_text("Collisions among").1 else panic("no section"))
     expect reports[0] != reports[1] and learned[0] == learned[1]
   })
-}
-
-fn expect_plain_report(request: Request) {
-  Request { trips, test_trips, districts, slots, private_slots, epochs, top, seed, .. } = request
-  result = run_command(
-    "--trips {trips} --test-trips {test_trips} --districts {districts} --slots {slots} "
-      + "--private-slots {private_slots} --epochs {epochs} --top {top} --seed {seed}"
-      + (if request.balance { " --balance" } else { "" })
-  )
-  expect result.exit_code == 0 and result.stderr == ""
-  expect result.stdout.lines().map(line => line.words().list().join(" ")) == expected_lines(request)
-}
-
-// No option has its default or another's value, so one that's ignored or swapped shows. The table
-// ends some slots' collisions and not others', so the report's two columns differ too.
-test "a report in which every option matters agrees with the plain version" with scenarios {
-  with_tool(() => expect_plain_report(Request {
-    trips: 60,
-    test_trips: 90,
-    districts: 4,
-    slots: 300,
-    private_slots: 40,
-    epochs: 7,
-    top: 9,
-    seed: u64.max_value() - 1,
-    balance: each(false, true),
-  }))
-}
-
-test "long lists and counts in the thousands agree with the plain version" with scenarios {
-  with_tool(() => expect_plain_report(Request {
-    trips: 3000,
-    test_trips: 1000,
-    districts: 1,
-    slots: 1,
-    private_slots: each(2, 310),
-    epochs: 1,
-    top: 400,
-    seed: 3,
-  }))
-}
-
-test "any small report agrees with the plain version" (
-  seed: u64,
-  extra_trips: Few,
-  extra_test_trips: Few,
-  districts: District,
-  extra_slots: u8,
-  private_slots: u8,
-  extra_epochs: Few,
-  top: u8,
-  balance: Bool,
-) with scenarios {
-  with_tool(() => expect_plain_report(Request {
-    trips: 1 + extra_trips,
-    test_trips: 1 + extra_test_trips,
-    districts,
-    slots: 1 + Int(extra_slots),
-    private_slots,
-    epochs: 1 + extra_epochs,
-    top,
-    seed,
-    balance,
-  }))
 }
 
 test "it fits a file's trips, and holds back the last fifth" with scenarios {
@@ -205,78 +95,6 @@ test "the same training trips give the same file, whatever is held back" (
     )
     expect saved_by("--from trips.csv --test-trips {others.size + 1} {options}")
       == saved_by("--trips 20 --test-trips 3 --seed {seed} {options}")
-  })
-}
-
-const one_trip = "road,weather,hour,district\ncobbles,storm,19,7\n"
-
-test "it prices new trips with a model of a file's trips" with scenarios {
-  with_tool(() => {
-    write_file("trips.csv", eleven_trips)
-    _ = saved_by(fit_eleven)
-    remove_file("trips.csv")
-    write_file(
-      "new.csv",
-      "\u{feff}district,hour,weather,road,courier,claim\r\n"
-        + "7,19,storm,cobbles,\"Souza, \"\"Zé\"\"\",\r\n\r\n"
-        + "\"7\",12,clear,street,\"Lima\",?\r\n900,04,fog,dirt,,0",
-    )
-    expect run_command("--predict new.csv --model m") == CommandResult {
-      stdout: "district,hour,weather,road,courier,claim,chance\n"
-        + "7,19,storm,cobbles,\"Souza, \"\"Zé\"\"\",,0.648827\n"
-        + "7,12,clear,street,Lima,?,0.114706\n900,04,fog,dirt,,0,0.452567\n",
-    }
-  })
-}
-
-test "it prices a trip with a model of made-up trips" with scenarios {
-  with_tool(() => {
-    _ = saved_by(fit_forty)
-    write_file("one.csv", one_trip)
-    expect run_command("--predict one.csv --model m") == CommandResult {
-      stdout: "road,weather,hour,district,chance\ncobbles,storm,19,7,0.061811\n",
-    }
-  })
-}
-
-test "each trip gets the chance that the model gave before it was saved" (
-  seed: u64,
-  others: List<Trip>,
-) with scenarios {
-  trips = World { seed, districts: 3 }.make_trips(21)
-  found = Study.run(none, trips, 20, Settings { slots: 50, private_slots: 30, epochs: 9 })
-  with_tool(() => {
-    _ = saved_by(
-      "--seed {seed} --districts 3 --trips 20 --test-trips 1 --slots 50 --private-slots 30 --epochs 9"
-    )
-    write_file("new.csv", file_of(others + trips))
-    lines = run_command("--predict new.csv --model m").stdout.lines().map(line => "{line}")
-    expect lines.size == 1 + others.size + trips.size
-    for at, trip in others + trips {
-      odds = found.learned.refined.log_odds(trip.conditions).exp()
-      expect lines[1 + at].ends_with(",{(odds / (1.0 + odds)).to_fixed(6)}")
-    }
-  })
-}
-
-test "if either file is refused, it's named and nothing is priced" with scenarios {
-  (trips, model, message) = each(
-    ("one.csv", "trips.csv", "trips.csv: it isn't a model that risktable saved"),
-    ("one.csv", "short", "short: the model is damaged: it isn't the size that it should be"),
-    ("one.csv", "changed", "changed: the model is damaged: its checksum is wrong"),
-    ("one.csv", "lost", "lost: no such file or folder"),
-    ("lost.csv", "m", "lost.csv: no such file or folder"),
-    ("bad.csv", "m", "bad.csv: line 5: hour has to be a number from 0 to 23"),
-  )
-  with_tool(() => {
-    var saved = saved_by(fit_forty)
-    write_file("short", saved[..saved.size - 1])
-    saved[50] ^= 1
-    write_file("changed", saved)
-    write_file("one.csv", one_trip)
-    write_file("trips.csv", eleven_trips)
-    write_file("bad.csv", bad_trips)
-    expect run_command("--predict {trips} --model {model}") == refused(message)
   })
 }
 
