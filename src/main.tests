@@ -1,71 +1,127 @@
-// These tests run the real main on a simulated machine.
+// Whole sessions, from a file of trips to its prices. The tests of each job are beside its module.
 import server/scenarios { CommandResult, run_command, write_file }
-import ./command { refused, row, saved_by, with_tool }
-import ./samples { Few, bad_trips, eleven_trips, eleven_trips_report, file_of, fit_eleven }
-import ./trips { Trip }
-import ./world { World }
+import ./command { refused, saved_by, with_tool }
+import ./samples { trip_header }
 
-test "it trains and tests on as many trips as it's asked to" with scenarios {
-  with_tool(() => {
-    report = run_command("--trips 1200 --test-trips 70").stdout
-    expect row(report, "for training")[0] == "1,200"
-    expect row(report, "held back")[0] == "70"
-  })
-}
+const nine_rows = """
+  4,18,storm,cobbles,01
+  4,12,clear,street,0
+  12,12,clear,street,00
+  4,18,clear,street,0
+  12,2,fog,highway,1
+  12,18,storm,street,0
+  4,12,clear,avenue,0
+  4,2,storm,cobbles,1
+  12,12,clear,avenue,0
 
-test "the number of held-back trips changes no weight and no slot" with scenarios {
-  with_tool(() => {
-    reports =
-      [1, 700].map(count => run_command("--trips 300 --test-trips {count} --top 999").stdout)
-    learned = reports.map(report => report.cut_text("Collisions among").1 else panic("no section"))
-    expect reports[0] != reports[1] and learned[0] == learned[1]
-  })
-}
+  """
 
-test "it fits a file's trips, and holds back the last fifth" with scenarios {
+test "a damaged model is replaced by a whole one, which prices trips" with scenarios {
+  options = "--slots 40 --private-slots 500 --epochs 12 --top 2"
   with_tool(() => {
-    write_file("trips.csv", eleven_trips)
-    expect run_command(fit_eleven) == CommandResult { stdout: eleven_trips_report }
-  })
-}
+    write_file("trips.csv", trip_header + nine_rows)
+    write_file("m", "risktbl1 cut short")
+    report = """
+      Trips           trips  claims
+        for training      7       2
+        held back         2       1
 
-test "a file gets the report that the same trips would if they were made up" (
-  seed: u64,
-  extra_trips: Few,
-  extra_test_trips: Few,
-) with scenarios {
-  (trips, test_trips) = (1 + extra_trips, 1 + extra_test_trips)
-  options = "--test-trips {test_trips} --slots 40 --private-slots 9 --epochs 3 --top 7"
-  with_tool(() => {
-    write_file("trips.csv", file_of(World { seed, districts: 6 }.make_trips(trips + test_trips)))
-    made_up = run_command("--trips {trips} --districts 6 --seed {seed} {options}").stdout
-    expected = made_up.lines().filter(line => not line.contains("true odds")).join("\n")
-    expect run_command("--from trips.csv {options}") == CommandResult { stdout: "{expected}\n" }
-  })
-}
+      Error on held-back trips  log loss  Brier score
+        average claim rate      0.752039     0.277778
+        shared slots only       0.691313     0.250230
+        with private slots      0.627249     0.220770
 
-test "a file that's bad or missing is named" with scenarios {
-  with_tool(() => {
-    write_file("bad.csv", bad_trips)
-    expect run_command("--from bad.csv")
-      == refused("bad.csv: line 5: hour has to be a number from 0 to 23")
-    expect run_command("--from lost.csv") == refused("lost.csv: no such file or folder")
-  })
-}
+      Collisions among 73 features  before  after
+        shared slots                    40     40
+        private slots                    0     39
+        collisions                      39      0
+        slots with a collision          18      0
+        features that collide           57      0
+        their share of all uses     80.00%  0.00%
 
-test "the same training trips give the same file, whatever is held back" (
-  seed: u64,
-  others: List<Trip>,
-  last: Trip,
-) with scenarios {
-  balance = each("", " --balance")
-  options = "--slots 32 --private-slots 10{balance}"
-  with_tool(() => {
+      Most frequent with a private slot  trips   weight
+        street                               4  -0.0699
+        clear                                4  -0.0689
+
+      """
+    expect run_command("--from trips.csv --save m {options}") == CommandResult { stdout: report }
+
     write_file(
-      "trips.csv",
-      file_of(World { seed, districts: 1000 }.make_trips(20) + others + [last]),
+      "new.csv",
+      "chance,note,district,hour,weather,road\n"
+        + "0.5,\"two\nlines\",4,2,storm,cobbles\n,\"a\",0012,12,clear,street\n",
     )
-    expect saved_by("--from trips.csv --test-trips {others.size + 1} {options}")
-      == saved_by("--trips 20 --test-trips 3 --seed {seed} {options}")
+    expect run_command("--predict new.csv --model m") == CommandResult {
+      stdout: "chance,note,district,hour,weather,road,chance\n"
+        + "0.5,\"two\nlines\",4,2,storm,cobbles,0.404729\n,a,0012,12,clear,street,0.228894\n",
+    }
+
+    write_file("none.csv", "road,weather,hour,district")
+    expect run_command("--predict none.csv --model m")
+      == CommandResult { stdout: "road,weather,hour,district,chance\n" }
+  })
+}
+
+test "with no private slots, a balanced fit reports the same for both models" with scenarios {
+  options = "--slots 9 --private-slots 0 --epochs 5 --top 2 --balance --balance"
+  with_tool(() => {
+    write_file("trips.csv", trip_header + nine_rows)
+    report = """
+      Trips           trips  claims
+        for training      7       2
+        held back         2       1
+
+      Error on held-back trips  log loss  Brier score
+        average claim rate      0.752039     0.277778
+        shared slots only       0.807747     0.301214
+        with private slots      0.807747     0.301214
+
+      Collisions among 73 features   before    after
+        shared slots                      9        9
+        private slots                     0        0
+        collisions                       64       64
+        slots with a collision            9        9
+        features that collide            73       73
+        their share of all uses     100.00%  100.00%
+
+      Most frequent that still collide  trips  slot  shared with
+        street                              4     3            6
+        clear                               4     8            7
+
+      """
+    expect run_command("--from trips.csv {options}") == CommandResult { stdout: report }
+  })
+}
+
+test "whichever job refuses a file, it's named and nothing is printed" with scenarios {
+  (arguments, message) = each(
+    (
+      "--from split.csv",
+      "split.csv: line 4: hour has to be a number from 0 to 23, in the row that starts on line 3",
+    ),
+    (
+      "--predict twice.csv --model m",
+      "twice.csv: line 1: the header has more than one hour column",
+    ),
+    (
+      "--predict twice.csv --model torn",
+      "torn: the model is damaged: it isn't the size that it should be",
+    ),
+    (
+      "--from signed.csv --save signed.csv",
+      "signed.csv: saving there would replace the trips in signed.csv",
+    ),
+  )
+  with_tool(() => {
+    write_file("trips.csv", trip_header + nine_rows)
+    _ = saved_by("--from trips.csv")
+    write_file(
+      "split.csv",
+      "note,{trip_header}a,4,12,clear,street,0\n\"b\nc\",4,24,clear,street,0\n",
+    )
+    write_file("twice.csv", "hour,{trip_header}1,4,12,clear,street,0\n")
+    write_file("torn", "risktbl1 cut short")
+    write_file("signed.csv", "risktbl1,{trip_header}a,4,12,clear,street,0\nb,4,18,storm,dirt,1\n")
+    expect run_command(arguments) == refused(message)
   })
 }
