@@ -1,5 +1,6 @@
-// Finds the bias at which some trips' chances add up to the number of claims that they had. Each
-// trip is given as the total of its features' weights, so no weight is looked up twice.
+// Balances a fitted model, so that it expects as many claims of some trips as they had.
+import ./model { Model, chance_at }
+import ./trips { Trip }
 
 // Chances are added up in whole units, this many to a claim. A sum of floats would lose more than
 // one step of the bias makes up for, on a large file that's nearly all claims.
@@ -7,15 +8,33 @@ const units_per_claim = 1 << 62
 
 const block_size = 256
 
-pub inline fn chance_at(log_odds: F64) -> F64 { 1.0 / (1.0 + (-log_odds).exp()) }
-
 inline fn in_units(chance: F64) -> Int {
   (chance * F64(units_per_claim)).to_int() else panic("a chance isn't a number")
 }
 
+// Moves the bias until these trips' chances add up to their claims. No bias will do if they had no
+// claims, or nothing but claims.
+pub fn balanced(take model: Model, trips: [Trip]) -> Model {
+  claim identical(result.layout, (old model).layout)
+    and identical(result.weights, (old model).weights)
+  claim if trips.all(trip => trip.had_claim) or not trips.any(trip => trip.had_claim) {
+    identical(result, old model)
+  } else {
+    result.bias.is_finite()
+      and is_balancing(result.bias, totals_of(result, trips), trips.count(trip => trip.had_claim))
+  }
+
+  claims = trips.count(trip => trip.had_claim)
+  if claims == 0 or claims == trips.size { return model }
+  totals = trips.map(trip => model.total_weight(trip.conditions))
+  model.with_bias(closest_bias(totals, claims))
+}
+
+// Each trip is given as the total of its features' weights, so no weight is looked up twice.
+//
 // The chances rise with the bias, so this halves the range of all finite F32s until two neighbors
 // are left. That takes 32 passes at most, however far off the fitted bias was.
-pub fn closest_bias(totals: [F32], claims: Size) -> F32 {
+fn closest_bias(totals: [F32], claims: Size) -> F32 {
   claim result.is_finite()
   claim is_balancing(result, totals, claims)
 
@@ -73,9 +92,23 @@ simd fn expected_units(totals: [F32], bias: F32) -> i128 {
   sum
 }
 
+spec fn totals_of(model: Model, trips: [Trip]) -> [F32] {
+  trips.map(trip => model.total_weight(trip.conditions))
+}
+
+// Whatever its bias, the chances that balancing adds up are the ones that a model gives.
+pub proof fn balancing_adds_the_real_chances(model: Model, other: Model, trips: [Trip], at: Size) {
+  require at < trips.size
+  require identical(model.layout, other.layout), identical(model.weights, other.weights)
+  claim identical(
+    other.chance(trips[at].conditions),
+    chance_at(totals_of(model, trips)[at] + other.bias),
+  )
+}
+
 // If the claims are within the bias's reach, they lie between what two neighboring F32s expect, and
 // this is the closer of those.
-pub spec fn is_balancing(bias: F32, totals: [F32], claims: Int) -> Bool {
+spec fn is_balancing(bias: F32, totals: [F32], claims: Int) -> Bool {
   if surplus(totals, claims, F32.min_value()) < 0 <= surplus(totals, claims, F32.max_value()) {
     any rank: u32 { is_closer_side(totals, claims, rank, bias) }
   }

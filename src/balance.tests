@@ -1,9 +1,13 @@
 import server/scenarios { CommandResult, run_command, write_file }
 import ./command { saved_by, with_tool }
+import ./features { full_feature }
+import ./layout { Layout }
+import ./model { FewEpochs, FewSlots }
 import ./samples {
   file_of, fit_forty, fit_sorted, five_rows, sorted_report, sorted_trips, trip_header,
 }
 import ./trips { Trip }
+import ./trips { Conditions }
 import ./world { World }
 
 test "with no weights, the bias is the nearest F32 to the claims' log odds" {
@@ -15,6 +19,47 @@ test "with no weights, the bias is the nearest F32 to the claims' log odds" {
 
 test "it finds the bias between two trips whose chances are far apart" {
   expect (closest_bias([F32(-3), F32(17)], 1) + 7.0).abs() < 1e-6
+}
+
+// Returns how far the trips' chances are from their claims.
+fn miss(model: Model, trips: [Trip]) -> F64 {
+  trips.sum(trip => model.chance(trip.conditions) - F64(Int(trip.had_claim))).abs()
+}
+
+test "no other bias brings the chances closer to the claims" (
+  others: List<Trip>,
+  claimed: Conditions,
+  safe: Conditions,
+  slots: FewSlots,
+  epochs: FewEpochs,
+  other_bias: F32,
+) {
+  trips = others
+    + [Trip { conditions: claimed, had_claim: true }, Trip { conditions: safe, had_claim: false }]
+  fitted = Model.fit(Layout.new(slots, [full_feature(claimed)]), trips, epochs)
+  model = balanced(fitted, trips)
+  expect model.with_bias(fitted.bias) == fitted
+  expect miss(model, trips) < 1e-6 * F64(trips.size)
+
+  // The allowance is for the rounding in this test's own sums.
+  neighbors = [F32.min_value(), F32.max_value()].map(toward => model.bias.nextafter(toward))
+  for bias in (neighbors + [fitted.bias, other_bias]).filter(it => not it.is_nan()) {
+    expect miss(model, trips) <= miss(model.with_bias(bias), trips) + 1e-12
+  }
+}
+
+test "a model is balanced however far off it starts" {
+  (bias, weight) = each((0.0, 0.0), (1e30, 0.5), (-200.0, 60.0), (3.0, -60.0))
+  trips = World { seed: 1, districts: 9 }.make_trips(200)
+  model = Model.of(Layout.new(2, []), F32(bias), [F32(weight), F32(weight * 0.9)])
+  expect miss(balanced(model, trips), trips) < 0.001
+}
+
+test "a model stays as fitted when no trip has a claim, or all do" {
+  had_claim = each(false, true)
+  trips = World { seed: 1, districts: 9 }.make_trips(50).map(trip => Trip { ..trip, had_claim })
+  model = Model.fit(Layout.new(8, []), trips, 2)
+  expect balanced(model, trips) == model
 }
 
 test "--balance reports, saves and prices with the balanced models" with scenarios {
@@ -39,10 +84,10 @@ test "--balance reports, saves and prices with the balanced models" with scenari
 
 test "--balance changes only the bias and the checksum of a saved model" with scenarios {
   with_tool(() => {
-    (fitted, balanced) = (saved_by(fit_forty), saved_by("{fit_forty} --balance"))
+    (fitted, moved) = (saved_by(fit_forty), saved_by("{fit_forty} --balance"))
     end = fitted.size - 4
-    expect balanced.size == fitted.size and balanced[16..20] != fitted[16..20]
-    expect balanced[..16] == fitted[..16] and balanced[20..end] == fitted[20..end]
+    expect moved.size == fitted.size and moved[16..20] != fitted[16..20]
+    expect moved[..16] == fitted[..16] and moved[20..end] == fitted[20..end]
   })
 }
 

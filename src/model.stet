@@ -1,5 +1,4 @@
 // A logistic model: a trip's log odds of a claim are a bias plus the weights of its features.
-import ./balance { chance_at, closest_bias, is_balancing }
 import ./features {
   Feature, combinations, features_per_trip, full_feature, has_feature, splitting_is_exact,
 }
@@ -28,6 +27,8 @@ pub fn Model.of(take layout: Layout, bias: F32, take weights: List<F32>) -> Mode
 
   Model { layout, bias, weights }
 }
+
+pub fn Model.with_bias(take self, bias: F32) -> Model { Model { ..self, bias } }
 
 // Fits by stochastic gradient descent on the log loss. Each epoch takes the trips in order.
 pub simd fn Model.fit(take layout: Layout, trips: [Trip], epochs: Size) -> Model {
@@ -117,35 +118,11 @@ pub fn Model.log_odds(self, conditions: Conditions) -> F64 {
 // Returns the chance of a claim, from 0 to 1.
 pub fn Model.chance(self, conditions: Conditions) -> F64 { chance_at(@log_odds(conditions)) }
 
-// Moves the bias until these trips' chances add up to their claims. No bias will do if they had no
-// claims, or nothing but claims.
-pub fn Model.balanced(take self, trips: [Trip]) -> Model {
-  claim identical(result.layout, old @layout) and identical(result.weights, old @weights)
-  claim if trips.all(trip => trip.had_claim) or not trips.any(trip => trip.had_claim) {
-    identical(result, old self)
-  } else {
-    result.bias.is_finite()
-      and is_balancing(result.bias, totals_of(result, trips), trips.count(trip => trip.had_claim))
-  }
+pub inline fn chance_at(log_odds: F64) -> F64 { 1.0 / (1.0 + (-log_odds).exp()) }
 
-  claims = trips.count(trip => trip.had_claim)
-  if claims == 0 or claims == trips.size { return self }
-  totals = trips.map(trip => total(@weights, positions_of(@layout, trip.conditions)))
-  Model { ..self, bias: closest_bias(totals, claims) }
-}
-
-spec fn totals_of(model: Model, trips: [Trip]) -> [F32] {
-  trips.map(trip => total(model.weights, positions_of(model.layout, trip.conditions)))
-}
-
-// Whatever its bias, the chances that balancing adds up are the ones that a model gives.
-pub proof fn balancing_adds_the_real_chances(model: Model, other: Model, trips: [Trip], at: Size) {
-  require at < trips.size
-  require identical(model.layout, other.layout), identical(model.weights, other.weights)
-  claim identical(
-    other.chance(trips[at].conditions),
-    chance_at(totals_of(model, trips)[at] + other.bias),
-  )
+// Returns a trip's log odds without the bias.
+pub inline fn Model.total_weight(self, conditions: Conditions) -> F32 {
+  total(@weights, positions_of(@layout, conditions))
 }
 
 // How the exact table's cells are arranged makes no difference to a prediction.

@@ -30,8 +30,8 @@ fn Plain.fit(slots: SlotCount, private: [Feature], trips: [Trip], epochs: Size) 
   plain
 }
 
-type FewSlots = Int where 1 <= it <= 40
-type FewEpochs = Int where 1 <= it <= 3
+pub type FewSlots = Int where 1 <= it <= 40
+pub type FewEpochs = Int where 1 <= it <= 3
 
 test "it predicts what the plain version does" (
   trips: List<Trip>,
@@ -70,47 +70,4 @@ test "one slot stays finite when no trip has a claim, or all do" {
   trips = World { seed: 1, districts: 9 }.make_trips(500).map(trip => Trip { ..trip, had_claim })
   log_odds = Model.fit(Layout.new(1, []), trips, 2).log_odds(trips[0].conditions)
   expect 5.0 < (if had_claim { log_odds } else { -log_odds }) < 10.0
-}
-
-// Returns how far the trips' chances are from their claims.
-fn miss(model: Model, trips: [Trip]) -> F64 {
-  trips.sum(trip => model.chance(trip.conditions) - F64(Int(trip.had_claim))).abs()
-}
-
-fn Model.with_bias(self, bias: F32) -> Model { Model { ..self, bias } }
-
-test "no other bias brings the chances closer to the claims" (
-  others: List<Trip>,
-  claimed: Conditions,
-  safe: Conditions,
-  slots: FewSlots,
-  epochs: FewEpochs,
-  other_bias: F32,
-) {
-  trips = others
-    + [Trip { conditions: claimed, had_claim: true }, Trip { conditions: safe, had_claim: false }]
-  fitted = Model.fit(Layout.new(slots, [full_feature(claimed)]), trips, epochs)
-  model = fitted.balanced(trips)
-  expect model.with_bias(fitted.bias) == fitted
-  expect miss(model, trips) < 1e-6 * F64(trips.size)
-
-  // The allowance is for the rounding in this test's own sums.
-  neighbors = [F32.min_value(), F32.max_value()].map(toward => model.bias.nextafter(toward))
-  for bias in (neighbors + [fitted.bias, other_bias]).filter(it => not it.is_nan()) {
-    expect miss(model, trips) <= miss(model.with_bias(bias), trips) + 1e-12
-  }
-}
-
-test "a model is balanced however far off it starts" {
-  (bias, weight) = each((0.0, 0.0), (1e30, 0.5), (-200.0, 60.0), (3.0, -60.0))
-  trips = World { seed: 1, districts: 9 }.make_trips(200)
-  model = Model.of(Layout.new(2, []), F32(bias), [F32(weight), F32(weight * 0.9)])
-  expect miss(model.balanced(trips), trips) < 0.001
-}
-
-test "a model stays as fitted when no trip has a claim, or all do" {
-  had_claim = each(false, true)
-  trips = World { seed: 1, districts: 9 }.make_trips(50).map(trip => Trip { ..trip, had_claim })
-  model = Model.fit(Layout.new(8, []), trips, 2)
-  expect model.balanced(trips) == model
 }

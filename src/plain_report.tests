@@ -1,5 +1,6 @@
 // Works out the whole report the slow way, from README.md and NOTES.md. It borrows only the hash,
 // the training and the balancing from the program, and each of those has tests of its own.
+import ./balance { balanced }
 import ./features { SlotCount, slot_of }
 import ./layout { Layout }
 import ./model { Model }
@@ -75,7 +76,7 @@ pub fn expected_lines(request: Request) -> List<Text> {
 
 fn fit(layout: Layout, training: [Trip], request: Request) -> Model {
   model = Model.fit(layout, in_plain_order(training), request.epochs)
-  if request.balance { model.balanced(training) } else { model }
+  if request.balance { balanced(model, training) } else { model }
 }
 
 pub fn in_plain_order(trips: [Trip]) -> List<Trip> {

@@ -1,5 +1,6 @@
 // One run of the experiment: learn from the first trips, and test on the rest.
 import parallel
+import ./balance { balanced }
 import ./census { Counted, is_census_of, is_ranked, max_trips, rank_features, true_uses }
 import ./features { Feature, SlotCount, slot_of }
 import ./layout { Layout }
@@ -49,7 +50,7 @@ pub fn Study.run(
 fn measure_errors(learned: Learned, world: World?, held_back: [Trip]) -> Errors {
   // Every error is measured on all the held-back trips, and nothing is learned from them first.
   claim before Score.of(scored_on, _) { scored_on == held_back }
-  claim Model.fit never called and Model.balanced never called and average_log_odds never called
+  claim Model.fit never called and balanced never called and average_log_odds never called
 
   Errors {
     average: Score.of(held_back, _ => learned.average_log_odds),
@@ -97,11 +98,11 @@ fn learn(training: [Trip], settings: Settings) -> Learned {
 
 fn train(take layout: Layout, training: [Trip], settings: Settings) -> Model {
   claim if Model.fit(old layout, training, settings.epochs) returns fitted {
-    identical(result, if settings.balance { fitted.balanced(training) } else { fitted })
+    identical(result, if settings.balance { balanced(fitted, training) } else { fitted })
   }
 
   model = Model.fit(layout, training, settings.epochs)
-  if settings.balance { model.balanced(training) } else { model }
+  if settings.balance { balanced(model, training) } else { model }
 }
 
 // If two features of the training trips still use one weight, the table is full, and all that's in
