@@ -10,6 +10,8 @@
 //
 // The weights only mean something with the same packing and hash of features, so a change to either
 // needs a new signature.
+part proofs/model_file
+
 import crc { crc32, crc32_of, crc32_shows_change }
 import ./features { Feature, SlotCount, max_slots, no_feature }
 import ./layout { Layout }
@@ -137,14 +139,6 @@ pub proof fn a_changed_byte_is_refused(model: Model, at: Size, byte: u8, damaged
   claim decode(damaged) fails Damage
 
   checksum_shows_change(encode(model), at, byte)
-}
-
-proof fn checksum_shows_change(saved: [u8], at: Int, byte: u8) {
-  require is_whole(saved), 0 <= at < saved.size, byte != saved[at]
-  claim not is_whole(saved.with_item_at(at, byte))
-
-  end = saved.size - 4
-  if at < end { crc32_shows_change(0, saved[..end], at, byte) }
 }
 
 pub proof fn a_changed_size_is_refused(model: Model, damaged: [u8]) {
