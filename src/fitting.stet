@@ -30,13 +30,13 @@ pub fn fit_and_save(options: Options) -> Study {
     options.save is some(file)
       and path == file.path()
       and last fit(options) returned found
-      and identical(saved, found.learned.refined)
+      and identical(saved, found.learned.with_private)
   }
 
   file = options.save else return fit(options)
   saving.check(file.path(), options.from?.path())
   found = fit(options)
-  saving.save(file.path(), found.learned.refined)
+  saving.save(file.path(), found.learned.with_private)
   found
 }
 

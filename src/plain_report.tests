@@ -37,8 +37,8 @@ pub fn expected_lines(request: Request) -> List<Text> {
     moved.push(next)
   }
 
-  hashed = fit(Layout.new(slots, []), training, request)
-  refined = fit(Layout.new(slots, moved.map(it => it.packed())), training, request)
+  shared_only = fit(Layout.new(slots, []), training, request)
+  with_private = fit(Layout.new(slots, moved.map(it => it.packed())), training, request)
   average = (F64(claims(training) + 1) / F64(training.size - claims(training) + 1)).ln()
   var lines: List<Text> = [
     "Trips trips claims",
@@ -47,8 +47,8 @@ pub fn expected_lines(request: Request) -> List<Text> {
     "",
     "Error on held-back trips log loss Brier score",
     "average claim rate {errors(held_back, _ => average)}",
-    "shared slots only {errors(held_back, it => hashed.log_odds(it))}",
-    "with private slots {errors(held_back, it => refined.log_odds(it))}",
+    "shared slots only {errors(held_back, it => shared_only.log_odds(it))}",
+    "with private slots {errors(held_back, it => with_private.log_odds(it))}",
     "true odds {errors(held_back, it => world.log_odds(it))}",
     "",
   ]
@@ -59,7 +59,9 @@ pub fn expected_lines(request: Request) -> List<Text> {
       lines += ["", "Most frequent with a private slot trips weight"]
     }
 
-    lines.push("{seen.name} {seen.trips.with_commas()} {refined.weights[slots + rank].to_fixed(4)}")
+    lines.push(
+      "{seen.name} {seen.trips.with_commas()} {with_private.weights[slots + rank].to_fixed(4)}"
+    )
   }
 
   for rank, seen in colliding(staying, slots).first_items(top) {
@@ -92,16 +94,16 @@ pub fn in_plain_order(trips: [Trip]) -> List<Trip> {
 }
 
 fn collision_lines(all: [Seen], staying: [Seen], slots: SlotCount) -> List<Text> {
-  before = colliding(all, slots)
-  after = colliding(staying, slots)
+  shared_only = colliding(all, slots)
+  with_private = colliding(staying, slots)
   [
     "Collisions among {all.size.with_commas()} features before after",
     row("shared slots", slots, slots),
     row("private slots", 0, all.size - staying.size),
     row("collisions", all.size - slots_used(all, slots), staying.size - slots_used(staying, slots)),
-    row("slots with a collision", slots_used(before, slots), slots_used(after, slots)),
-    row("features that collide", before.size, after.size),
-    "their share of all uses {share(before, all)} {share(after, all)}",
+    row("slots with a collision", slots_used(shared_only, slots), slots_used(with_private, slots)),
+    row("features that collide", shared_only.size, with_private.size),
+    "their share of all uses {share(shared_only, all)} {share(with_private, all)}",
   ]
 }
 

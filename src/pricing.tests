@@ -50,7 +50,7 @@ test "each trip gets the chance that the model gave before it was saved" (
     lines = run_command("--predict new.csv --model m").stdout.lines().map(line => "{line}")
     expect lines.size == 1 + others.size + trips.size
     for at, trip in others + trips {
-      odds = found.learned.refined.log_odds(trip.conditions).exp()
+      odds = found.learned.with_private.log_odds(trip.conditions).exp()
       expect lines[1 + at].ends_with(",{(odds / (1.0 + odds)).to_fixed(6)}")
     }
   })

@@ -8,24 +8,26 @@ import ./study { Study }
 // Each list of features has at most `top` rows, and an empty one is left out.
 pub fn render(study: Study, top: Size) -> Text {
   // The collisions that are handed on for printing are those of the right model.
-  claim before collisions_section(_, first, second) {
-    are_collisions_of(first, study.learned.census, study.learned.hashed.layout, 0)
-      and are_collisions_of(second, study.learned.census, study.learned.refined.layout, top)
+  claim before collisions_section(_, shared_only, with_private) {
+    are_collisions_of(shared_only, study.learned.census, study.learned.shared_only.layout, 0)
+      and are_collisions_of(
+        with_private, study.learned.census, study.learned.with_private.layout, top,
+      )
   }
 
   claim before sharers_section(found) {
-    are_collisions_of(found, study.learned.census, study.learned.refined.layout, top)
+    are_collisions_of(found, study.learned.census, study.learned.with_private.layout, top)
   }
 
   learned = study.learned
-  before = Collisions.of(learned.census, learned.hashed.layout, 0)
-  after = Collisions.of(learned.census, learned.refined.layout, top)
+  shared_only = Collisions.of(learned.census, learned.shared_only.layout, 0)
+  with_private = Collisions.of(learned.census, learned.with_private.layout, top)
   [
     trips_section(study),
     errors_section(study),
-    collisions_section(study, before, after),
+    collisions_section(study, shared_only, with_private),
     private_section(study, top),
-    sharers_section(after),
+    sharers_section(with_private),
   ]
     .filter(text => not text.is_empty())
     .join("\n")
@@ -43,8 +45,8 @@ fn errors_section(study: Study) -> Text {
   var rows: List<List<Text>> = [
     ["Error on held-back trips", "log loss", "Brier score"],
     score_row("average claim rate", study.errors.average),
-    score_row("shared slots only", study.errors.hashed),
-    score_row("with private slots", study.errors.refined),
+    score_row("shared slots only", study.errors.shared_only),
+    score_row("with private slots", study.errors.with_private),
   ]
   if study.errors.truth is some(truth) { rows.push(score_row("true odds", truth)) }
   section(rows)
@@ -54,25 +56,29 @@ fn score_row(name: Str, score: Score) -> List<Text> {
   [name, score.log_loss.to_fixed(6), score.brier.to_fixed(6)]
 }
 
-fn collisions_section(study: Study, before: Collisions, after: Collisions) -> Text {
+fn collisions_section(study: Study, shared_only: Collisions, with_private: Collisions) -> Text {
   learned = study.learned
   features = learned.census.size.with_commas()
   all_uses = study.training.trips * features_per_trip
   section([
     ["Collisions among {features} features", "before", "after"],
-    counts_row("shared slots", learned.hashed.layout.slots, learned.refined.layout.slots),
+    counts_row("shared slots", learned.shared_only.layout.slots, learned.with_private.layout.slots),
     counts_row(
       "private slots",
-      learned.hashed.layout.private.size,
-      learned.refined.layout.private.size,
+      learned.shared_only.layout.private.size,
+      learned.with_private.layout.private.size,
     ),
-    counts_row("collisions", before.count, after.count),
-    counts_row("slots with a collision", before.crowded_slots, after.crowded_slots),
-    counts_row("features that collide", before.sharing_features, after.sharing_features),
+    counts_row("collisions", shared_only.count, with_private.count),
+    counts_row("slots with a collision", shared_only.crowded_slots, with_private.crowded_slots),
+    counts_row(
+      "features that collide",
+      shared_only.sharing_features,
+      with_private.sharing_features,
+    ),
     [
       "their share of all uses",
-      percent(before.sharing_uses, all_uses),
-      percent(after.sharing_uses, all_uses),
+      percent(shared_only.sharing_uses, all_uses),
+      percent(with_private.sharing_uses, all_uses),
     ],
   ])
 }
@@ -80,7 +86,7 @@ fn collisions_section(study: Study, before: Collisions, after: Collisions) -> Te
 pub fn percent(part: Int, whole: Int) -> Text { "{(100.0 * F64(part) / F64(whole)).to_fixed(2)}%" }
 
 fn private_section(study: Study, top: Size) -> Text {
-  model = study.learned.refined
+  model = study.learned.with_private
   var rows: List<List<Text>> = [["Most frequent with a private slot", "trips", "weight"]]
   for counted in study.learned.census {
     if rows.size > top { break }

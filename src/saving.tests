@@ -21,7 +21,7 @@ test "it saves the model with private slots, and still prints the report" with s
 
     trips = World { seed: 1, districts: 7 }.make_trips(50)
     found = Study.run(none, trips, 40, Settings { slots: 16, private_slots: 4, epochs: 2 })
-    expect model_file.decode(read_file_bytes("m") else []) == found.learned.refined
+    expect model_file.decode(read_file_bytes("m") else []) == found.learned.with_private
   })
 }
 
@@ -30,7 +30,7 @@ test "a model of over a megabyte is saved whole" with scenarios {
   found = Study.run(none, trips, 40, Settings { slots: 300_000, private_slots: 512, epochs: 2 })
   with_tool(() => {
     saved = saved_by("--trips 40 --test-trips 10 --slots 300000")
-    expect saved.size > 1_200_000 and saved == model_file.encode(found.learned.refined)
+    expect saved.size > 1_200_000 and saved == model_file.encode(found.learned.with_private)
   })
 }
 

@@ -15,12 +15,17 @@ import ./world { World }
 
 pub data Settings { slots: SlotCount, private_slots: Size, epochs: Size, balance: Bool = false }
 
-// All that's learned from the training trips. `hashed` has only the shared slots, and `refined` has
-// the private ones too.
-pub data Learned { average_log_odds: F64, census: List<Counted>, hashed: Model, refined: Model }
+// All that's learned from the training trips. The report's "before" is `shared_only`, and its
+// "after" is `with_private`.
+pub data Learned {
+  average_log_odds: F64,
+  census: List<Counted>,
+  shared_only: Model,
+  with_private: Model,
+}
 
 pub data Tally { trips: Int, claims: Int }
-pub data Errors { average: Score, hashed: Score, refined: Score, truth: Score? }
+pub data Errors { average: Score, shared_only: Score, with_private: Score, truth: Score? }
 pub data Study { training: Tally, held_back: Tally, learned: Learned, errors: Errors }
 
 // The world is only used to score the true odds, for comparison. Real trips have none.
@@ -54,8 +59,8 @@ fn measure_errors(learned: Learned, world: World?, held_back: [Trip]) -> Errors 
 
   Errors {
     average: Score.of(held_back, _ => learned.average_log_odds),
-    hashed: Score.of(held_back, conditions => learned.hashed.log_odds(conditions)),
-    refined: Score.of(held_back, conditions => learned.refined.log_odds(conditions)),
+    shared_only: Score.of(held_back, conditions => learned.shared_only.log_odds(conditions)),
+    with_private: Score.of(held_back, conditions => learned.with_private.log_odds(conditions)),
     truth: world.map(known => Score.of(held_back, conditions => known.log_odds(conditions))),
   }
 }
@@ -63,21 +68,22 @@ fn measure_errors(learned: Learned, world: World?, held_back: [Trip]) -> Errors 
 // Both models start from nothing and get the same training, so only their layouts differ.
 fn learn(training: [Trip], settings: Settings) -> Learned {
   claim is_ranked(result.census) and is_census_of(result.census, training)
-  claim result.hashed.layout.slots == settings.slots and result.hashed.layout.private.is_empty()
-  claim result.refined.layout.slots == settings.slots
-  claim result.refined.layout.private
+  claim result.shared_only.layout.slots == settings.slots
+    and result.shared_only.layout.private.is_empty()
+  claim result.with_private.layout.slots == settings.slots
+  claim result.with_private.layout.private
     == choose_private(result.census, settings.slots, settings.private_slots).map(it => it.feature)
-  claim identical(result.hashed, train(result.hashed.layout, training, settings))
-  claim identical(result.refined, train(result.refined.layout, training, settings))
+  claim identical(result.shared_only, train(result.shared_only.layout, training, settings))
+  claim identical(result.with_private, train(result.with_private.layout, training, settings))
 
   // These two are about the trips and the weights, and don't depend on how the slots were chosen.
-  claim is_fair(result.refined.layout, training, settings.private_slots)
-  claim wastes_nothing(result.refined.layout, training, settings.private_slots)
+  claim is_fair(result.with_private.layout, training, settings.private_slots)
+  claim wastes_nothing(result.with_private.layout, training, settings.private_slots)
 
   Settings { slots, private_slots, .. } = settings
   census = rank_features(training)
   private = choose_private(census, slots, private_slots).map(counted => counted.feature)
-  (hashed, refined) = parallel.both_complete(
+  (shared_only, with_private) = parallel.both_complete(
     () => train(Layout.new(slots, []), training, settings),
     () => train(Layout.new(slots, private), training, settings),
   )
@@ -89,11 +95,11 @@ fn learn(training: [Trip], settings: Settings) -> Learned {
   // The rival that made a feature move is still in the slot that it left.
   prove every moved in chosen {
     any rival in census {
-      refined.layout.position(rival.feature) == slot_of(moved.feature, slots)
+      with_private.layout.position(rival.feature) == slot_of(moved.feature, slots)
     }
   }
 
-  Learned { average_log_odds: average_log_odds(training), census, hashed, refined }
+  Learned { average_log_odds: average_log_odds(training), census, shared_only, with_private }
 }
 
 fn train(take layout: Layout, training: [Trip], settings: Settings) -> Model {
@@ -158,7 +164,8 @@ pub proof fn held_back_trips_teach_nothing(
   claim if Study.run(this_world, these, training_count, settings) returns one {
     if Study.run(that_world, those, training_count, settings) returns other {
       identical(one.learned, other.learned)
-        and model_file.encode(one.learned.refined) == model_file.encode(other.learned.refined)
+        and model_file.encode(one.learned.with_private)
+          == model_file.encode(other.learned.with_private)
     }
   }
 }
@@ -178,7 +185,8 @@ pub proof fn training_order_changes_no_byte(
   claim if Study.run(world, these, training_count, settings) returns one {
     if Study.run(world, those, training_count, settings) returns other {
       report.render(one, top) == report.render(other, top)
-        and model_file.encode(one.learned.refined) == model_file.encode(other.learned.refined)
+        and model_file.encode(one.learned.with_private)
+          == model_file.encode(other.learned.with_private)
     }
   }
 

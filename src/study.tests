@@ -9,7 +9,7 @@ test "changing the held-back trips changes the errors, and nothing that's learne
   one = Study.run(city, trips, 300, small)
   two = Study.run(city, other, 300, small)
   expect one.learned == two.learned
-  expect one.errors.hashed.log_loss < two.errors.hashed.log_loss
+  expect one.errors.shared_only.log_loss < two.errors.shared_only.log_loss
   expect two.held_back == Tally { trips: 50, claims: 50 } and two.training.trips == 300
 }
 
@@ -30,8 +30,8 @@ test "the last training trip is learned from" {
 
 test "with no room in the exact table, the two models are the same" {
   study = Study.run(city, city.make_trips(200), 150, Settings { ..small, private_slots: 0 })
-  expect study.learned.refined == study.learned.hashed
-  expect study.errors.refined == study.errors.hashed
+  expect study.learned.with_private == study.learned.shared_only
+  expect study.errors.with_private == study.errors.shared_only
 }
 
 test "a private slot tells a dangerous trip from a safe one, where one shared slot can't" {
@@ -43,19 +43,21 @@ test "a private slot tells a dangerous trip from a safe one, where one shared sl
   })
 
   study = Study.run(city, trips, 500, Settings { slots: 1, private_slots: 20, epochs: 2 })
-  expect study.learned.refined.weights.size == 21
-  expect (study.errors.hashed.brier - 0.25).abs() < 0.001
-  expect study.errors.refined.brier < 0.02
+  expect study.learned.with_private.weights.size == 21
+  expect (study.errors.shared_only.brier - 0.25).abs() < 0.001
+  expect study.errors.with_private.brier < 0.02
 }
 
 test "each model is balanced by its own amount, and nothing else that's learned changes" {
   trips = city.make_trips(400)
   fitted = Study.run(city, trips, 300, small).learned
   balanced = Study.run(city, trips, 300, Settings { ..small, balance: true }).learned
-  expect Learned { ..balanced, hashed: fitted.hashed, refined: fitted.refined } == fitted
+  expect Learned { ..balanced, shared_only: fitted.shared_only, with_private: fitted.with_private }
+    == fitted
 
   claims = F64(trips[..300].count(trip => trip.had_claim))
-  (before, after) = each((fitted.hashed, balanced.hashed), (fitted.refined, balanced.refined))
+  (before, after) =
+    each((fitted.shared_only, balanced.shared_only), (fitted.with_private, balanced.with_private))
   expect Model.of(after.layout, before.bias, after.weights) == before
   expect (trips[..300].sum(trip => before.chance(trip.conditions)) - claims).abs() > 0.01
   expect (trips[..300].sum(trip => after.chance(trip.conditions)) - claims).abs() < 1e-5
