@@ -18,13 +18,20 @@ pub const max_slots = 1 << 31
 
 pub type SlotCount = Int where 1 <= it <= max_slots
 
-const district_bits: u32 = 0x7fff_f800
-const hour_bits: u32 = 0x7c0
-const weather_bits: u32 = 0x38
+const district_shift = 11
+const hour_shift = 6
+const weather_shift = 3
+
+const district_bits: u32 = 0xf_ffff << district_shift
+const hour_bits: u32 = 0x1f << hour_shift
+const weather_bits: u32 = 0x7 << weather_shift
 const road_bits: u32 = 0x7
 
+// A feature's fields, with the values that they have in the table above.
+data Fields { district: u32, hour: u32, weather: u32, road: u32 }
+
 // A trip has a feature if it agrees with each field that the feature doesn't leave out. This is
-// written without the masks above, so that a slip in one of those can't change it too.
+// written without the shifts and masks above, so that a slip in one of those can't change it too.
 pub spec fn has_feature(conditions: Conditions, feature: Feature) -> Bool {
   feature != no_feature
     and fits(feature / 2048, conditions.district)
@@ -37,19 +44,29 @@ spec fn fits(field: Int, value: Int) -> Bool { field == 0 or field == value }
 
 // Returns the feature that has all four fields. The trip's others are parts of it.
 pub inline fn full_feature(conditions: Conditions) -> Feature {
-  (conditions.district << 11)
-    | ((u32(conditions.hour) + 1) << 6)
-    | (u32(Int(conditions.weather) + 1) << 3)
+  (conditions.district << district_shift)
+    | ((u32(conditions.hour) + 1) << hour_shift)
+    | (u32(Int(conditions.weather) + 1) << weather_shift)
     | u32(Int(conditions.road) + 1)
+}
+
+inline fn fields_of(feature: Feature) -> Fields {
+  Fields {
+    district: feature >> district_shift,
+    hour: (feature & hour_bits) >> hour_shift,
+    weather: (feature & weather_bits) >> weather_shift,
+    road: feature & road_bits,
+  }
 }
 
 // Undoes `full_feature`.
 pub inline fn conditions_of(full: Feature) -> Conditions {
+  Fields { district, hour, weather, road } = fields_of(full)
   Conditions {
-    district: full >> 11,
-    hour: u8((full & hour_bits) >> 6) - 1,
-    weather: Weather.all[((full & weather_bits) >> 3) - 1],
-    road: Road.all[(full & road_bits) - 1],
+    district,
+    hour: u8(hour) - 1,
+    weather: Weather.all[weather - 1],
+    road: Road.all[road - 1],
   }
 }
 
@@ -84,11 +101,7 @@ pub inline fn slot_of(feature: Feature, slots: SlotCount) -> u32 {
 }
 
 pub fn describe(feature: Feature) -> Text {
-  district = feature >> 11
-  hour = (feature & hour_bits) >> 6
-  weather = (feature & weather_bits) >> 3
-  road = feature & road_bits
-
+  Fields { district, hour, weather, road } = fields_of(feature)
   var parts = List<Text>()
   if district != 0 { parts.push("district {district}") }
   if hour != 0 { parts.push("{Int(hour - 1).zero_pad(2)}h") }
