@@ -1,5 +1,6 @@
 // Balances a fitted model, so that it expects as many claims of some trips as they had.
 import ./model { Model, chance_at }
+import ./tally { Tally }
 import ./trips { Trip }
 
 // Chances are added up in whole units, this many to a claim. A sum of floats would lose more than
@@ -24,7 +25,7 @@ pub fn balanced(take model: Model, trips: [Trip]) -> Model {
       and is_balancing(result.bias, totals_of(result, trips), trips.count(trip => trip.had_claim))
   }
 
-  claims = trips.count(trip => trip.had_claim)
+  claims = Tally.of(trips).claims
   if claims == 0 or claims == trips.size { return model }
   totals = trips.map(trip => model.total_weight(trip.conditions))
   model.with_bias(closest_bias(totals, claims))

@@ -5,6 +5,7 @@ import ./features {
   Feature, combinations, features_per_trip, full_feature, has_feature, splitting_is_exact,
 }
 import ./layout { Layout }
+import ./tally { Tally }
 import ./trips { Conditions, Trip }
 
 // Says where the weight of each of a trip's features is.

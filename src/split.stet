@@ -4,7 +4,7 @@ import system { unquoted_line }
 import ./census { max_trips }
 import ./refusal { refusal }
 import ./report { percent }
-import ./study { Tally }
+import ./tally { Tally }
 
 // Returns how many trips come before the held-back ones, which are the last `test_trips`, or else
 // the last fifth.

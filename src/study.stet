@@ -4,12 +4,13 @@ import ./balance { balanced }
 import ./census { Counted, is_census_of, is_ranked, max_trips, rank_features, true_uses }
 import ./features { Feature, SlotCount, slot_of }
 import ./layout { Layout }
-import ./model { Model, average_log_odds }
+import ./model { Model }
 import ./model_file
 import ./order { any_order_gives_the_same, put_in_training_order, training_order }
 import ./promotion { choose_private }
 import ./report
 import ./score { Score }
+import ./tally { Tally }
 import ./trips { Trip }
 import ./world { World }
 
@@ -24,7 +25,6 @@ pub data Learned {
   with_private: Model,
 }
 
-pub data Tally { trips: Int, claims: Int }
 pub data Errors { average: Score, shared_only: Score, with_private: Score, truth: Score? }
 pub data Study { training: Tally, held_back: Tally, learned: Learned, errors: Errors }
 
@@ -49,13 +49,13 @@ pub fn Study.run(
   held_back = trips[training_count..]
   learned = learn(training, settings)
   errors = measure_errors(learned, world, held_back)
-  Study { training: tally(training), held_back: tally(held_back), learned, errors }
+  Study { training: Tally.of(training), held_back: Tally.of(held_back), learned, errors }
 }
 
 fn measure_errors(learned: Learned, world: World?, held_back: [Trip]) -> Errors {
   // Every error is measured on all the held-back trips, and nothing is learned from them first.
   claim before Score.of(scored_on, _) { scored_on == held_back }
-  claim Model.fit never called and balanced never called and average_log_odds never called
+  claim Model.fit never called and balanced never called and Tally.average_log_odds never called
 
   Errors {
     average: Score.of(held_back, _ => learned.average_log_odds),
@@ -99,7 +99,12 @@ fn learn(training: [Trip], settings: Settings) -> Learned {
     }
   }
 
-  Learned { average_log_odds: average_log_odds(training), census, shared_only, with_private }
+  Learned {
+    average_log_odds: Tally.of(training).average_log_odds(),
+    census,
+    shared_only,
+    with_private,
+  }
 }
 
 fn train(take layout: Layout, training: [Trip], settings: Settings) -> Model {
@@ -143,10 +148,6 @@ spec fn wastes_nothing(layout: Layout, training: [Trip], room: Int) -> Bool {
 
 spec fn is_tally_of(found: Tally, trips: [Trip]) -> Bool {
   found.trips == trips.size and found.claims == trips.count(trip => trip.had_claim)
-}
-
-fn tally(trips: [Trip]) -> Tally {
-  Tally { trips: trips.size, claims: trips.count(trip => trip.had_claim) }
 }
 
 // Whichever trips are held back, however many and wherever they came from, the same things are

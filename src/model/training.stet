@@ -9,7 +9,8 @@ pub simd fn Model.fit(take layout: Layout, trips: [Trip], epochs: Size) -> Model
   claim result.layout == old layout
   claim same as plain_fit
 
-  var weights = List.filled(layout.weight_count(), F32(0)), bias = F32(average_log_odds(trips))
+  var weights = List.filled(layout.weight_count(), F32(0))
+  var bias = F32(Tally.of(trips).average_log_odds())
   var steps_left = F64(epochs) * F64(trips.size)
   rate_per_step = first_rate / steps_left
   for _ in 0..epochs {
@@ -55,17 +56,12 @@ inline fn learn_from(
   bias += change
 }
 
-// Counting one more trip of each kind keeps this finite when no trip had a claim, or all did.
-pub fn average_log_odds(trips: [Trip]) -> F64 {
-  claims = trips.count(trip => trip.had_claim)
-  (F64(claims + 1) / F64(trips.size - claims + 1)).ln()
-}
-
 // The program never runs these plain versions. They say which weights may be changed: one for each
 // of the trip's features, which is looked up as it's needed. Don't merge them with the code above,
 // or one slip would change both.
 fn plain_fit(take layout: Layout, trips: [Trip], epochs: Size) -> Model {
-  var weights = List.filled(layout.weight_count(), F32(0)), bias = F32(average_log_odds(trips))
+  var weights = List.filled(layout.weight_count(), F32(0))
+  var bias = F32(Tally.of(trips).average_log_odds())
   var steps_left = F64(epochs) * F64(trips.size)
   rate_per_step = first_rate / steps_left
   for _ in 0..epochs {
