@@ -1,5 +1,6 @@
-// Works out the whole report the slow way, from README.md and NOTES.md. It borrows only the hash,
-// the training and the balancing from the program, and each of those has tests of its own.
+// Works out the whole report the slow way, from README.md and NOTES.md. From the program it borrows
+// only the made-up trips and their true odds, the hash, and a model's layout, training, balancing
+// and log odds. Each of those has tests of its own.
 import ./balance { balanced }
 import ./features { SlotCount, slot_of }
 import ./layout { Layout }
