@@ -3,6 +3,40 @@ import server/scenarios { CommandResult, run_command, write_file }
 import ./command { refused, saved_by, with_tool }
 import ./samples { trip_header }
 
+test "the first example in README.md prints what it shows" with scenarios {
+  past_rows = """
+    7,12,clear,street,0
+    7,19,storm,cobbles,1
+    31,8,clear,avenue,0
+    7,12,drizzle,street,0
+    31,19,storm,dirt,1
+    31,12,clear,street,0
+    7,8,fog,avenue,0
+    7,19,clear,street,0
+    31,19,storm,cobbles,1
+    7,8,clear,street,0
+
+    """
+  new_trips = """
+    courier,district,hour,weather,road
+    Ana,7,12,clear,street
+    Bruno,31,19,storm,cobbles
+
+    """
+  prices = """
+    courier,district,hour,weather,road,chance
+    Ana,7,12,clear,street,0.156269
+    Bruno,31,19,storm,cobbles,0.472397
+
+    """
+  with_tool(() => {
+    write_file("trips.csv", trip_header + past_rows)
+    write_file("new.csv", new_trips)
+    _ = saved_by("--from trips.csv --epochs 20")
+    expect run_command("--predict new.csv --model m") == CommandResult { stdout: prices }
+  })
+}
+
 const nine_rows = """
   4,18,storm,cobbles,01
   4,12,clear,street,0
