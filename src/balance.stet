@@ -76,6 +76,7 @@ simd fn expected_units(totals: [F32], bias: F32) -> i128 {
   var sum: i128 = 0, chances = [0.0; block_size]
   var done = 0
   while done < totals.size {
+    // Adding up whole blocks gives the same sum as taking the trips one at a time.
     invariant 0 <= done <= totals.size and sum == surplus(totals[..done], 0, bias)
 
     block = totals[done..].first_items(block_size)
