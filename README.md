@@ -48,7 +48,7 @@ helps to go over them 20 times and not the usual two.
 ./risktable --predict new.csv --model claims.model
 ```
 
-The second command prints each new trip with its chance of a claim:
+The last command prints each new trip with its chance of a claim:
 
     courier,district,hour,weather,road,chance
     Ana,7,12,clear,street,0.156269
@@ -124,8 +124,8 @@ fault refuses the whole file, and the message gives the first:
 
 ### Fitting
 `--from FILE` holds back the file's last `--test-trips` trips, or else its last fifth, rounded
-up. At least one has to be left for training. The report has no "true odds" row. It can't be used
-with `--trips`, `--districts` or `--seed`.
+up. At least one has to be left for training. The report has no "true odds" row. `--from` can't be
+used with `--trips`, `--districts` or `--seed`.
 
 If the claims are split lopsidedly, one line on standard error says so:
 
@@ -261,7 +261,7 @@ under [What's only tested](#whats-only-tested).
 - Nothing is fitted or saved until the file at that path has passed the check of its first bytes.
   Trips can still be lost in the two ways that [More about saving](#more-about-saving) gives.
 - A saved model opens, and gives every trip exactly the chance that it gave before, provided that
-  its weights and bias are finite. That training leaves them finite is only tested.
+  its weights and bias are finite.
 - A saved model is refused if it's cut short or lengthened, or has any one byte changed.
 
 Those last two are proved of the code that turns a model into bytes and back, and not of the
